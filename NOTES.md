@@ -1,0 +1,19 @@
+# Notes
+
+## Open questions about the spec
+- **Are the tests on scores or on ranks?** The spec doesn't say. They're on the differences between
+  two methods' scores, as is usual in search evaluation, so a pair's uncorrected p-value doesn't
+  depend on which other methods were entered. A test can then favor the method with the worse
+  average rank, and the picture lists each pair where that happens.
+- **What if a method has no score for a query?** That query is left out for every method, and the
+  picture says how many were. A method that fails on hard queries gains by this, so give it a 0
+  there if that's what is meant.
+
+## Rules that must always hold
+1. A bar never joins two methods that tested as different, even when they have the same average rank.
+2. Any two methods that didn't test as different share a bar, or else are listed as a tie.
+3. All methods are ranked on the same queries.
+4. Wins, ties and losses add up to that number of queries, for every pair.
+5. Making many comparisons doesn't crown a method by luck: a pair is only called different after
+   the correction for all the pairs.
+6. The same scores and seed give the same picture, whatever the order of the rows and columns.
