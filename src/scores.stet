@@ -1,0 +1,107 @@
+// Reads the table of scores, which has a row for each query and a column for each method.
+import csv
+import unicode
+
+pub type Score = F64 where it.is_finite()
+
+// A query's scores are in the order of its table's methods.
+pub data Query { id: Text, scores: List<Score> }
+
+pub type Table {
+  pub readonly methods: List<Text>,
+  // These are sorted by id, so that the order of the file's rows changes no result.
+  pub readonly queries: List<Query>,
+  // The ids of the queries that some method has no score for.
+  pub readonly left_out: List<Text>,
+}
+  claim @methods.size >= 2 and @queries.size >= 1
+  // Every method has a score on every query.
+  claim every query in @queries { query.scores.size == @methods.size }
+
+pub type Problem =
+  | too_few_methods
+  | unnamed_method(column: Int)
+  | repeated_method(name: Text)
+  | wrong_cell_count(line: Int, found: Int, expected: Int)
+  | repeated_query(line: Int, id: Text)
+  | not_a_number(line: Int, method: Text, cell: Text)
+  | no_queries
+  | no_complete_queries
+
+pub fn Problem.message(self) -> Text {
+  match self {
+    :too_few_methods => "the first row must name the query column, and then at least two methods"
+    :unnamed_method(column) => "column {column} has no method's name"
+    :repeated_method(name) => "two methods are named \"{name}\""
+    :wrong_cell_count(line, found, expected) =>
+      "line {line}: expected {expected} cells, but found {found}"
+    :repeated_query(line, id) => "line {line}: query \"{id}\" appears twice"
+    :not_a_number(line, method, cell) =>
+      "line {line}: the score of \"{method}\" isn't a finite number: \"{cell}\""
+    :no_queries => "there are no queries"
+    :no_complete_queries => "no query has a score for every method"
+  }
+}
+
+pub fn parse(text: Str) -> Table {
+  var reader = csv.reader(text, csv.guess_separator(text))
+  if not reader.next() { fail Problem.too_few_methods }
+  methods = parse_header(reader.row)
+
+  var queries = List<Query>(), left_out = List<Text>(), seen = Set<Text>()
+  while reader.next() {
+    row = reader.row
+    if row.all(cell => cell.is_blank()) { continue }
+    if row.size != methods.size + 1 {
+      fail Problem.wrong_cell_count(reader.line, row.size, methods.size + 1)
+    }
+
+    id = unicode.trim(row[0])
+    if seen.has(id) { fail Problem.repeated_query(reader.line, id) }
+    seen.add(id)
+
+    scores = parse_scores(row[1..], methods, reader.line)
+    if scores.size == methods.size { queries.push(Query { id, scores }) } else { left_out.push(id) }
+  }
+
+  if queries.is_empty() {
+    fail if left_out.is_empty() { Problem.no_queries } else { Problem.no_complete_queries }
+  }
+
+  queries.sort_by(query => query.id[..])
+  Table { methods, queries, left_out: left_out.sorted() }
+}
+
+fn parse_header(row: [Text]) -> List<Text> {
+  claim if succeeds { result.size >= 2 }
+
+  if row.size < 3 { fail Problem.too_few_methods }
+  var methods = List<Text>()
+  for column in 1..row.size {
+    // A picture shows any run of spaces as one, so names that differ only there are the same name.
+    name = unicode.words(row[column]).join(" ")
+    if name.is_empty() { fail Problem.unnamed_method(column + 1) }
+    if methods.has(name) { fail Problem.repeated_method(name) }
+    methods.push(name)
+  }
+
+  methods
+}
+
+// Returns the scores that are there, so the list is short if any are missing.
+fn parse_scores(cells: [Text], methods: [Text], line: Int) -> List<Score> {
+  require cells.size == methods.size
+
+  var scores = List<Score>()
+  for at, cell in cells {
+    if is_missing(cell.trim()) { continue }
+    score = parse_score(cell.trim()) else fail Problem.not_a_number(line, methods[at], cell)
+    scores.push(score)
+  }
+
+  scores
+}
+
+fn parse_score(cell: Str) -> Score? { Score.of(try cell.to_float()) }
+
+fn is_missing(cell: Str) -> Bool { cell.lower_ascii() is "" | "na" | "n/a" | "nan" }

@@ -1,0 +1,49 @@
+test "reads a score for each method on each query, and sorts the queries" {
+  table = parse("query,BM25, Dense  v2 \nq2,0.5,1e-3\nq1, -1 ,2\n")
+  expect table.methods == ["BM25", "Dense v2"]
+  expect table.queries
+    == [Query { id: "q1", scores: [-1.0, 2.0] }, Query { id: "q2", scores: [0.5, 0.001] }]
+  expect table.left_out.is_empty()
+}
+
+test "reads what spreadsheets and data frames write" {
+  table = parse(
+    each(
+      "query\ta\tb\nq\t1\t2\n",
+      "query;a;b\nq;1;2",
+      ",a,b\nq,1,2\n",
+      "\u{feff}query,\"a\",b\r\n\r\nq,1,\"2\"\r\n,,\r\n",
+    )
+  )
+
+  expect table.methods == ["a", "b"]
+  expect table.queries == [Query { id: "q", scores: [1.0, 2.0] }]
+}
+
+test "a query that one method has no score for is left out for all" {
+  missing = each("", " ", "NA", "n/a", "NaN")
+  table = parse("query,a,b,c\nq1,1,{missing},3\nq2,4,5,6\n")
+  expect table.queries == [Query { id: "q2", scores: [4.0, 5.0, 6.0] }]
+  expect table.left_out == ["q1"]
+}
+
+test "a table needs two methods, each with a name of its own" {
+  expect parse("") fails Problem.too_few_methods
+  expect parse("query,a\nq,1\n") fails Problem.too_few_methods
+  expect parse("query,a, \nq,1,2\n") fails Problem.unnamed_method(3)
+  expect parse("query,a b,a  b\nq,1,2\n") fails Problem.repeated_method("a b")
+}
+
+test "a table needs a query that every method has a score for" {
+  expect parse("query,a,b\n") fails Problem.no_queries
+  expect parse("query,a,b\nq1,1,\nq2,,2\n") fails Problem.no_complete_queries
+}
+
+test "a damaged row is refused, even if it would be left out" {
+  expect parse("query,a,b\nq,1\n") fails Problem.wrong_cell_count(2, 2, 3)
+  expect parse("query,a,b\nq,1,2,3\n") fails Problem.wrong_cell_count(2, 4, 3)
+  expect parse("query,a,b\nq,1,\nq,1,2\n") fails Problem.repeated_query(3, "q")
+  expect parse("query,a,b\nq,,x\n") fails Problem.not_a_number(2, "b", "x")
+  expect parse("query,a,b\nq,inf,1\n") fails Problem.not_a_number(2, "a", "inf")
+  expect parse("query,a,b\nq,1e999,1\n") fails Problem.not_a_number(2, "a", "1e999")
+}
