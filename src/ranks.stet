@@ -1,0 +1,50 @@
+// Compares methods within each query. A method is named by its position in the table.
+import ./scores { Query, Score, Table }
+
+// The highest score has rank 1, and equal scores share the average of their ranks. That may end in
+// a half, so ranks are doubled to keep them exact.
+fn doubled_rank(scores: [Score], own: Score) -> Int {
+  claim result == 2 * scores.count(score => score > own) + scores.count(score => score == own) + 1
+
+  first = scores.count(score => score > own) + 1
+  last = first + scores.count(score => score == own) - 1
+  first + last
+}
+
+pub fn doubled_rank_total(table: Table, method: Size) -> Int {
+  require method < table.methods.size
+
+  table.queries.sum(query => doubled_rank(query.scores, query.scores[method]))
+}
+
+pub data Record { wins: Size, ties: Size, losses: Size }
+
+// Counts the queries on which `method` scored above, the same as and below `rival`.
+pub fn record(table: Table, method: Size, rival: Size) -> Record {
+  require method < table.methods.size, rival < table.methods.size
+  claim result.wins + result.ties + result.losses == table.queries.size
+  claim result.wins == table.queries.count(query => query.scores[method] > query.scores[rival])
+  claim result.losses == table.queries.count(query => query.scores[method] < query.scores[rival])
+
+  var record = Record { wins: 0, ties: 0, losses: 0 }
+  for query in table.queries {
+    own = query.scores[method]
+    other = query.scores[rival]
+    if own > other {
+      record.wins += 1
+    } else if own < other {
+      record.losses += 1
+    } else {
+      record.ties += 1
+    }
+  }
+
+  record
+}
+
+pub fn mean_score(table: Table, method: Size) -> F64 {
+  require method < table.methods.size
+
+  // Dividing first keeps a total of huge scores from overflowing.
+  table.queries.sum(query => query.scores[method] / F64(table.queries.size))
+}
