@@ -1,0 +1,87 @@
+// Chooses the bars. A method is named by its place in the order of average rank, and
+// `differ(a, b)` says whether the methods at places a < b tested as different.
+
+// A bar joins every method from `first` to `last`.
+pub data Bar { first: Size, last: Size } where first < last
+
+pub fn Bar.joins(self, a: Int, b: Int) -> Bool { @first <= a <= @last and @first <= b <= @last }
+
+// Returns each longest run of neighbors in which no two differ.
+pub fn find(count: Size, differ: pure fn(Int, Int) -> Bool) -> List<Bar> {
+  claim every bar in result { bar.last < count }
+  claim every bar in result {
+    every a in bar.first..bar.last {
+      every b in a + 1..bar.last + 1 { not differ(a, b) }
+    }
+  }
+
+  var bars = List<Bar>(), last = 0
+  for first in 0..count {
+    last = max(last, first)
+    reached = last
+    while last + 1 < count and can_join(first, last + 1, differ) { last += 1 }
+
+    // A run that reaches no further than the one before it is already inside that one's bar.
+    if last > reached { bars.push(Bar { first, last }) }
+  }
+
+  bars
+}
+
+fn can_join(first: Size, newcomer: Size, differ: pure fn(Int, Int) -> Bool) -> Bool {
+  claim result == every member in first..newcomer { not differ(member, newcomer) }
+
+  for member in first..newcomer {
+    if differ(member, newcomer) { return false }
+  }
+
+  true
+}
+
+// Returns the pairs that don't differ and yet share no bar. That happens when a bar between them
+// would take in two methods that do differ.
+pub fn hidden_ties(
+  count: Size,
+  bars: [Bar],
+  differ: pure fn(Int, Int) -> Bool,
+) -> List<(Int, Int)> {
+  claim every a in 0..count {
+    every b in a + 1..count { differ(a, b) or are_joined(bars, a, b) or result.has((a, b)) }
+  }
+
+  claim every tie in result {
+    0 <= tie.0 < tie.1 < count and not differ(tie.0, tie.1) and not are_joined(bars, tie.0, tie.1)
+  }
+
+  pairs(count).filter(((a, b)) => not differ(a, b) and not are_joined(bars, a, b))
+}
+
+pub fn are_joined(bars: [Bar], a: Int, b: Int) -> Bool { bars.any(bar => bar.joins(a, b)) }
+
+// Returns each pair of places once, with the better place first.
+pub fn pairs(count: Size) -> List<(Int, Int)> {
+  claim every a in 0..count {
+    every b in a + 1..count { result.has((a, b)) }
+  }
+
+  claim every pair in result { 0 <= pair.0 < pair.1 < count }
+
+  var found = List<(Int, Int)>()
+  for first in 0..count {
+    invariant every a in 0..first {
+      every b in a + 1..count { found.has((a, b)) }
+    }
+
+    for second in first + 1..count {
+      invariant every a in 0..first {
+        every b in a + 1..count { found.has((a, b)) }
+      }
+
+      invariant every b in first + 1..second { found.has((first, b)) }
+
+      found.push((first, second))
+    }
+  }
+
+  found
+}
