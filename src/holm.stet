@@ -1,6 +1,6 @@
 // Holm's correction. Calling a pair different when its corrected p-value is at most alpha keeps the
 // chance of even one false difference, among all the pairs, within alpha.
-import ./permutation { Fraction, Probability }
+import ./permutation { Fraction, Probability, certain }
 
 // Of n p-values, the smallest is multiplied by n, the next by n - 1, and so on. None may then be
 // below one that started smaller. Equal p-values all take the largest of their multipliers.
@@ -27,5 +27,3 @@ pub fn multiplied(p: Probability, count: Size) -> Probability {
 
   Probability(Fraction.units(Int(min(i128(p.units) * count, certain.units))))
 }
-
-const certain: Probability = 1

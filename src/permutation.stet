@@ -6,6 +6,7 @@ import ./scores { Score }
 
 pub type Fraction = Decimal(12)
 pub type Probability = Fraction where 0 <= it <= 1
+pub const certain: Probability = 1
 
 // With more, the smallest p-value would be too small for a Fraction.
 pub type Shuffles = Int where 1 <= it <= 1_000_000_000_000
@@ -15,7 +16,7 @@ const batch_size = 16_384
 
 // Each item of `pairs` has the two methods' scores on one query.
 pub fn p_value(pairs: [(Score, Score)], shuffles: Shuffles, seed: Int) -> Probability {
-  sample = Sample.new(pairs.filter(pair => pair.0 != pair.1))
+  sample = Sample.new(pairs)
   size = sample.differences.size
 
   // Where there are no more ways to flip the signs than shuffles, each way is tried once.
@@ -28,8 +29,13 @@ pub fn p_value(pairs: [(Score, Score)], shuffles: Shuffles, seed: Int) -> Probab
   share(sample.count_extreme(shuffles, _ => rng.next()) + 1, shuffles + 1)
 }
 
-// No pair of methods can get a smaller p-value from this many shuffles.
-pub fn least_for_shuffles(shuffles: Shuffles) -> Probability { share(1, shuffles + 1) }
+// Says which way the test points, which is toward the higher mean score.
+pub fn favors_first(pairs: [(Score, Score)]) -> Bool { Sample.new(pairs).differences.sum() > 0.0 }
+
+// Returns the fewest shuffles that can give a p-value as small as `p`.
+pub fn shuffles_to_reach(p: Probability) -> Int? {
+  if p == 0 { none } else { certain.units.ceil_div(p.units) - 1 }
+}
 
 // The exact p-value of a method that wins every one of this many queries, which none can beat.
 pub fn least_for_queries(query_count: Size) -> Probability {
@@ -49,7 +55,9 @@ fn share(part: Int, whole: Int) -> Probability {
 // A shuffle is extreme if its total is at least `threshold` from zero.
 type Sample { differences: List<F64>, threshold: F64 }
 
-fn Sample.new(pairs: [(Score, Score)]) -> Sample {
+fn Sample.new(all_pairs: [(Score, Score)]) -> Sample {
+  pairs = all_pairs.filter(((a, b)) => a != b)
+
   // Scaling by a power of two changes no p-value, and keeps the totals from overflowing.
   var largest = 0.0
   for (a, b) in pairs { largest = max(largest, max(a.abs(), b.abs())) }

@@ -64,8 +64,14 @@ test "winning every query gives the least p-value, at any scale" {
 }
 
 test "the least p-values" {
-  expect least_for_shuffles(999) == 0.001
+  expect shuffles_to_reach(0.001) == 999
+  expect shuffles_to_reach(0) is none
   expect least_for_queries(1) == 1
   expect least_for_queries(5) == 0.0625
   expect least_for_queries(1000) == 0.000000000001
+}
+
+test "a huge score that both methods share doesn't hide which one is ahead" {
+  expect favors_first([(1e300, 1e300), (0.2, 0.1)])
+  expect not favors_first([(1e300, 1e300), (0.1, 0.2)])
 }

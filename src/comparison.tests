@@ -1,0 +1,73 @@
+import random
+import ./samples
+import ./scores
+
+const usual = Settings { alpha: 0.05, shuffles: 4096, seed: 1 }
+
+fn compared(text: Str) -> Comparison { compare(scores.parse(text), usual) }
+
+test "the highest mean isn't crowned" {
+  result = compared(samples.lucky_mean())
+  expect result.standings.map(standing => standing.name) == ["steady", "lucky", "weak"]
+  expect result.average_rank(0) == 13.0 / 12.0
+  expect result.bars == [Bar { first: 0, last: 1 }]
+  expect result.grid[0][2] == Matchup {
+    record: Record { wins: 12, ties: 0, losses: 0 },
+    p_value: 0.00146484375,  // 2 of the 4,096 ways to flip the signs, times 3 pairs
+    verdict: :better,
+  }
+
+  expect result.grid[2][0].verdict == :worse
+  expect result.hidden_ties.is_empty() and result.reversals().is_empty()
+}
+
+test "a tie that no bar can show is listed" {
+  result = compared(samples.hidden_tie())
+  expect result.bars == [Bar { first: 1, last: 2 }]
+  expect result.hidden_ties == [(0, 2)]
+}
+
+test "a test may favor the method in the later place" {
+  result = compared(each(samples.reversal(), samples.same_rank()))
+  expect result.bars.is_empty()
+  expect result.reversals() == [(0, 1)]
+}
+
+test "six wins in six are enough for one pair, but not once there are three pairs" {
+  two = compared(samples.table_text("a,b", [(6, "3,2")]))
+  expect two.bars.is_empty() and not two.has_too_few_queries()
+
+  three = compared(samples.table_text("a,b,c", [(6, "3,2,1")]))
+  expect three.bars == [Bar { first: 0, last: 2 }] and three.has_too_few_queries()
+}
+
+test "the fewest shuffles that are accepted can show a difference" {
+  table = scores.parse(samples.table_text("a,b,c,d,e", [(40, "5,4,3,2,1")]))
+  expect compare(table, Settings { ..usual, shuffles: 199 }).bars.is_empty()
+  expect compare(table, Settings { ..usual, shuffles: 198 }) fails TooFewShuffles {
+    pair_count: 10,
+    needed: 199,
+  }
+
+  expect compare(table, Settings { ..usual, alpha: 0.000000000001 }) fails TooFewShuffles {
+    pair_count: 10,
+    needed: none,
+  }
+}
+
+// Without the correction, about 60 of these trials would find a difference.
+test "methods that are alike test as different in about one trial in twenty, at most" {
+  var rng = random.new(1), false_alarms = 0
+  for seed in 0..200 {
+    var text = "query,a,b,c,d,e\n"
+    for query in 0..16 {
+      row = List.filled_by(5, _ => "{rng.below(1000)}")
+      text.add("{query},{row.join(",")}\n")
+    }
+
+    result = compare(scores.parse(text), Settings { alpha: 0.05, shuffles: 399, seed })
+    if result.bars != [Bar { first: 0, last: 4 }] { false_alarms += 1 }
+  }
+
+  expect 1 <= false_alarms <= 15
+}
