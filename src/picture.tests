@@ -21,3 +21,25 @@ test "names can't add markup, or break the file" {
   expect picture.contains("&lt;script&gt;") and not picture.contains("<script>")
   expect picture.contains("R&amp;D\u{fffd}")
 }
+
+test "lists a tie that the bars can't show" {
+  picture = drawn(samples.hidden_tie())
+  expect picture.count("class='hidden-tie'") == 1 and picture.contains(">a ≈ wild<")
+  expect not drawn(samples.lucky_mean()).contains("Ties that the bars")
+}
+
+test "lists a test that goes against the order on the line" {
+  expect drawn(samples.reversal()).contains(">big &gt; often<")
+  expect not drawn(samples.lucky_mean()).contains("Tested as better")
+}
+
+test "says which queries and tests it rests on" {
+  picture = drawn(samples.lucky_mean())
+  expect picture.contains("3 methods, ranked on the same 12 queries.")
+  expect picture.contains("4,096 shuffles and seed 1.") and picture.contains("0.05.<")
+  expect not picture.contains("left out") and not picture.contains("too few")
+
+  thin = drawn("query,a,b\nq1,1,2\nq2,,2\n")
+  expect thin.contains("the same 1 query.") and thin.contains("1 other query was left out")
+  expect thin.contains("too few queries")
+}

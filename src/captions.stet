@@ -1,0 +1,42 @@
+// The picture's sentences: how it was made, and what the number line can't say.
+import ./comparison { Comparison }
+
+pub fn summary(comparison: Comparison) -> Text {
+  queries = comparison.query_count.with_noun("query", "queries")
+  "{comparison.standings.size} methods, ranked on the same {queries}. A bar joins methods that "
+    + "weren't shown to differ, which doesn't prove that they're equal."
+}
+
+pub fn warnings(comparison: Comparison) -> List<Text> {
+  var found = List<Text>()
+  if comparison.left_out_count > 0 {
+    queries = comparison.left_out_count.with_noun("other query was", "other queries were")
+    found.push("{queries} left out for every method, because a score was missing.")
+  }
+
+  if comparison.has_too_few_queries() {
+    found.push("There are too few queries for any pair to test as different, whatever the scores.")
+  }
+
+  found
+}
+
+pub fn hidden_ties(comparison: Comparison) -> List<Text> {
+  comparison.hidden_ties.map(
+    ((a, b)) => "{comparison.standings[a].name} ≈ {comparison.standings[b].name}"
+  )
+}
+
+pub fn reversals(comparison: Comparison) -> List<Text> {
+  comparison.reversals()
+    .map(((a, b)) => "{comparison.standings[b].name} > {comparison.standings[a].name}")
+}
+
+pub fn procedure(comparison: Comparison) -> Text {
+  settings = comparison.settings
+  count = comparison.standings.size
+  pairs = (count * (count - 1) / 2).with_noun("pair", "pairs")
+  "Two-sided paired permutation tests on the scores, with up to {settings.shuffles.with_commas()} "
+    + "shuffles and seed {settings.seed}. P-values have Holm's correction for {pairs}, and a pair "
+    + "differs if p ≤ {settings.alpha.text().without_trailing_zeros()}."
+}
