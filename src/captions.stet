@@ -32,6 +32,8 @@ pub fn reversals(comparison: Comparison) -> List<Text> {
     .map(((a, b)) => "{comparison.standings[b].name} > {comparison.standings[a].name}")
 }
 
+pub const grid_key = "Queries that the row's method won–tied–lost against the column's. It tested as better (▲ blue), as worse (▼ orange), or wasn't shown to differ (gray)."
+
 pub fn procedure(comparison: Comparison) -> Text {
   settings = comparison.settings
   count = comparison.standings.size

@@ -4,6 +4,7 @@ import unicode/wrapping
 import ./captions
 import ./comparison { Comparison }
 import ./drawing { Block, ink, muted, paper }
+import ./grid
 import ./number_line
 
 const margin = 32
@@ -15,7 +16,8 @@ const warning_color = "#b42318"
 
 pub fn svg(comparison: Comparison, title: Str) -> Text {
   diagram = number_line.draw(comparison)
-  width = diagram.width
+  records = grid.draw(comparison)
+  width = max(diagram.width, records.width)
 
   var introduction: List<Block> = [
     heading(title, 22),
@@ -25,7 +27,7 @@ pub fn svg(comparison: Comparison, title: Str) -> Text {
     introduction.push(paragraph(warning, warning_color, width))
   }
 
-  var sections: List<Block> = [stack(introduction, line_gap), diagram]
+  var sections: List<Block> = [stack(introduction, line_gap), centered(diagram, width)]
   if not comparison.hidden_ties.is_empty() {
     sections.push(
       listing(
@@ -49,6 +51,8 @@ pub fn svg(comparison: Comparison, title: Str) -> Text {
     )
   }
 
+  key = paragraph(captions.grid_key, muted, width)
+  sections.push(stack([heading("Wins, ties and losses", 15), key, records], line_gap))
   sections.push(paragraph(captions.procedure(comparison), muted, width))
   page(stack(sections, section_gap), title).xml()
 }
@@ -92,6 +96,14 @@ fn listing(title: Str, class: Str, items: [Text], width: Int) -> Block {
   }
 
   stack([heading(title, 15), body], line_gap)
+}
+
+fn centered(block: Block, width: Int) -> Block {
+  Block {
+    markup: "<g transform='translate({(width - block.width) / 2} 0)'>\n{block.markup}</g>\n",
+    width,
+    height: block.height,
+  }
 }
 
 fn stack(blocks: [Block], gap: Int) -> Block {

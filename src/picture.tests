@@ -43,3 +43,11 @@ test "says which queries and tests it rests on" {
   expect thin.contains("the same 1 query.") and thin.contains("1 other query was left out")
   expect thin.contains("too few queries")
 }
+
+test "the grid has each pair's record and verdict, from both sides" {
+  picture = drawn(samples.lucky_mean())
+  expect picture.count(">11–0–1<") == 1 and picture.count(">1–0–11<") == 1
+  expect picture.count(">12–0–0<") == 2 and picture.count(">0–0–12<") == 2
+  expect picture.count(">▲ p = 0.002<") == 2 and picture.count(">▼ p = 0.002<") == 2
+  expect picture.count("class='not_shown_to_differ'") == 2
+}
