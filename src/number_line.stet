@@ -20,8 +20,11 @@ data Scale { low: Int, high: Int, rank_width: Int }
 fn Scale.new(comparison: Comparison) -> Scale {
   totals = comparison.standings.map(standing => standing.doubled_rank_total)
   per_rank = 2 * comparison.query_count
-  low = totals[0] / per_rank
-  high = max(totals[totals.size - 1].ceil_div(per_rank), low + 1)
+  below = totals[0] / per_rank
+  above = totals[totals.size - 1].ceil_div(per_rank)
+
+  // If every method is at the same whole rank, that's the middle one, which has room on both sides.
+  (low, high) = if below == above { (below - 1, above + 1) } else { (below, above) }
   Scale { low, high, rank_width: max(720 / (high - low), 32) }
 }
 

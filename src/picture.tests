@@ -51,3 +51,7 @@ test "the grid has each pair's record and verdict, from both sides" {
   expect picture.count(">▲ p = 0.002<") == 2 and picture.count(">▼ p = 0.002<") == 2
   expect picture.count("class='not_shown_to_differ'") == 2
 }
+
+test "methods that all tie hang from the middle of the line" {
+  expect drawn("query,a,b,c\nq,1,1,1\n").count("<circle cx='360' cy='46'") == 3
+}
