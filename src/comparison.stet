@@ -1,7 +1,7 @@
 // Works out all that the picture says. A method is named by its place in the order of average
 // rank, counted from 0.
 import parallel
-import ./bars { Bar, are_joined }
+import ./bars { Bar }
 import ./holm
 import ./permutation { Fraction, Probability, Shuffles }
 import ./ranks { Record }
@@ -36,16 +36,21 @@ pub type Comparison {
   // A bar never joins two methods that tested as different.
   claim every a in 0..@grid.size {
     every b in a + 1..@grid.size {
-      if are_joined(@bars, a, b) { @grid[a][b].verdict is :not_shown_to_differ }
+      if share_a_bar(@bars, a, b) { @grid[a][b].verdict is :not_shown_to_differ }
     }
   }
   // Any tie that the bars don't show is listed, and nothing else is.
   claim every a in 0..@grid.size {
     every b in a + 1..@grid.size {
       @hidden_ties.has((a, b))
-        == (@grid[a][b].verdict is :not_shown_to_differ and not are_joined(@bars, a, b))
+        == (@grid[a][b].verdict is :not_shown_to_differ and not share_a_bar(@bars, a, b))
     }
   }
+
+// This is kept apart from the code that finds the ties, so that one slip can't change both.
+spec fn share_a_bar(drawn: [Bar], a: Int, b: Int) -> Bool {
+  any bar in drawn { bar.first <= a and b <= bar.last }
+}
 
 // No pair could test as different, whatever its scores. `needed` is none if no number would do.
 pub data TooFewShuffles { pair_count: Size, needed: Int? }
