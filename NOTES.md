@@ -17,3 +17,17 @@
 5. Making many comparisons doesn't crown a method by luck: a pair is only called different after
    the correction for all the pairs.
 6. The same scores and seed give the same picture, whatever the order of the rows and columns.
+
+## Other rules
+- Too few `--shuffles` for any pair to test as different are refused, with the number that's needed.
+  At the default alpha, the default is enough for 100 methods.
+- With too few queries for any pair to test as different, the picture is drawn, with a warning.
+- A sampled p-value counts the real scores as one more shuffle, so it's never 0. P-values are
+  rounded up, to 12 places for a decision and to at least 3 in the grid.
+- Two scores tie only if they're the same as 64-bit floats. In a test, totals that differ by no more
+  than rounding count as equal.
+- Methods with the same average rank are placed in the order of their names.
+- The line covers just the whole ranks around the methods, so it needn't start at 1.
+- A repeated query id or method name, a row of the wrong length and an infinite score are refused.
+  A row of blank cells is skipped. Semicolons and bars also work as separators.
+- `--out` may not name the input file.
