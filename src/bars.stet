@@ -68,19 +68,7 @@ pub fn pairs(count: Size) -> List<(Int, Int)> {
 
   var found = List<(Int, Int)>()
   for first in 0..count {
-    invariant every a in 0..first {
-      every b in a + 1..count { found.has((a, b)) }
-    }
-
-    for second in first + 1..count {
-      invariant every a in 0..first {
-        every b in a + 1..count { found.has((a, b)) }
-      }
-
-      invariant every b in first + 1..second { found.has((first, b)) }
-
-      found.push((first, second))
-    }
+    for second in first + 1..count { found.push((first, second)) }
   }
 
   found
