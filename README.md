@@ -55,7 +55,8 @@ Proved, for every table, of the results that the picture is drawn from:
 Only tested:
 - That the SVG shows those results. A script reads pictures back by where things are drawn, and
   compares them with a model that shares no code with the program.
-- Reading the table, the average ranks, the p-values and the rest of Holm's correction.
+- Reading the table, the average ranks, the p-values, the rest of Holm's correction, and that each
+  pair is given its own corrected p-value.
 - That the bars are as long as they can be.
 - That the order of the rows and columns doesn't change the picture.
 - That a failed save leaves the old picture whole.
