@@ -61,6 +61,11 @@ fn advice(shortage: TooFewShuffles) -> Text {
 }
 
 fn run(options: Options) {
+  // The methods are compared with the settings that were asked for.
+  claim before comparison.compare(_, used) {
+    used.alpha == options.alpha and used.shuffles == options.shuffles and used.seed == options.seed
+  }
+
   table = parse_table(read_input(options))
   for id in table.left_out {
     Log.line("tiebars: left out query {id}, which lacks a score")

@@ -27,6 +27,51 @@ test "prints or saves the same picture, from a file or standard input" with scen
   })
 }
 
+// Six wins in six have a p-value of 2/64.
+test "--alpha decides whether a pair differs" with scenarios {
+  table = samples.table_text("a,b", [(6, "3,2")])
+  with_tool(() => {
+    at_p = run_command("--alpha 0.03125", input: table).stdout
+    expect not at_p.contains("class='bar'") and at_p.contains(">▲ p = 0.03125<")
+
+    below_p = run_command("--alpha 0.03124", input: table).stdout
+    expect below_p.contains("class='bar'") and below_p.contains(">p = 0.03125<")
+  })
+}
+
+// The captions name the settings too, so these look at the p-values that the tests gave.
+fn shown_p_values(options: Str, table: Str) -> List<Text> {
+  run_command(options, input: table).stdout
+    .split_in(ascii_set("<>"))
+    .list()
+    .filter_map(text => text.cut_text("p = ").1.map(p => "{p}"))
+}
+
+test "--seed chooses the shuffles, and is 1 if it's left out" with scenarios {
+  table = samples.table_text("a,b", [(24, "1,0"), (16, "0,1")])
+  with_tool(() => {
+    by_seed = [1, 2, 3].map(seed => shown_p_values("--shuffles 999 --seed {seed}", table))
+    expect Set.of(by_seed).size == 3
+    expect shown_p_values("--shuffles 999", table) == by_seed[0]
+  })
+}
+
+// No shuffle is likely to match 40 wins in 40, so only the real scores count.
+test "--shuffles says how many are drawn" with scenarios {
+  table = samples.table_text("a,b", [(40, "1,0")])
+  with_tool(() => {
+    expect shown_p_values("--shuffles 99", table) == ["0.010", "0.010"]
+    expect shown_p_values("--shuffles 499", table) == ["0.002", "0.002"]
+  })
+}
+
+test "--title is the picture's heading, and can't add markup" with scenarios {
+  with_tool(() => {
+    picture = run_command("in.csv --title P@10<b>").stdout
+    expect picture.contains(">P@10&lt;b&gt;</title>") and picture.contains(">P@10&lt;b&gt;</text>")
+  })
+}
+
 test "a query with a missing score is named, and counts for nobody" with scenarios {
   with_tool(() => {
     result = run_command("", input: "query,a,b,c\nq1,1,2,3\nq2,9,,0\n")
@@ -56,6 +101,8 @@ test "a bad command exits with 2" with scenarios {
       2,
       "too few shuffles to show any difference among 3 pairs of methods: --shuffles must be at least 60",
     )
+    expect run_command("in.csv --alpha 0.000000000002")
+      == refused(2, "--alpha is too small to share among 3 pairs of methods")
     for option in ["--alpha 0", "--alpha 1", "--shuffles 0", "--seed x"] {
       expect run_command("in.csv {option}").exit_code == 2
     }
