@@ -10,6 +10,8 @@ from fractions import Fraction
 from itertools import combinations
 from math import ceil
 
+from shapes import Box, Page
+
 ALPHA = Fraction(1, 20)
 seen = Counter()  # The cases that the trials reached.
 
@@ -22,7 +24,7 @@ def draw(columns, *options):
     run = subprocess.run([os.environ["PROGRAM"], *options], input="\n".join(lines).encode(),
                          capture_output=True)
     assert run.returncode == 0, run.stderr
-    return ElementTree.fromstring(run.stdout)
+    return run.stdout
 
 
 def of_class(svg, name):
@@ -31,6 +33,11 @@ def of_class(svg, name):
 
 def texts(element):
     return [text.text for text in element.findall("{*}text")]
+
+
+def only(items):
+    assert len(items) == 1, items
+    return items[0]
 
 
 def exact_p_value(first, second):
@@ -51,24 +58,56 @@ def corrected_p_values(scores):
     return corrected
 
 
-def check_line(svg, scores):
-    """Returns the x of each method's stem, from left to right."""
+def average_ranks(scores):
     rows = [sorted(row, reverse=True) for row in zip(*scores.values())]
-    ticks = [(float(tick.text), int(tick.get("x"))) for tick in of_class(svg, "tick")]
+    return {name: sum(row.index(s) + (row.count(s) + 1) / 2 for row, s in zip(rows, own)) / len(rows)
+            for name, own in scores.items()}
+
+
+def segments(lead):
+    """A lead slants from the line to its stem, drops, and runs out to its name."""
+    mark, top, bottom, end = lead.points
+    assert mark[1] < top[1] < bottom[1] == end[1] and top[0] == bottom[0]
+    return Box.around([top, bottom]), Box.around([bottom, end])
+
+
+def read_lead(page, lead):
+    """Returns the name that the lead points at, and the average rank that's written on it."""
+    (stem_x, _), (x, y) = lead.points[2:]
+    outward = 1 if x > stem_x else -1
+    name = only(page.texts_touching(Box.around([(x, y), (x + outward * 12, y)])))
+    label = only(page.texts_touching(Box.around([(x, y), (x - outward * 12, y - 8)])))
+    return name.text, float(label.text)
+
+
+def check_line(page, scores):
+    """Returns each method's stem, from left to right."""
+    ticks = [(float(tick.text), tick.anchor[0]) for tick in page.all("text", "tick")]
     (low, low_x), (high, high_x) = ticks[0], ticks[-1]
-    stems, ranks = {}, []
-    for method in of_class(svg, "method"):
-        name, label = texts(method)
-        rank = sum(row.index(s) + (row.count(s) + 1) / 2 for row, s in zip(rows, scores[name]))
-        rank /= len(rows)
-        points = method.find("{*}polyline").get("points").split()
-        mark, stems[name] = (int(point.split(",")[0]) for point in points[:2])
-        assert abs(float(label) - rank) < 0.00501 and low <= rank <= high
-        assert abs(mark - low_x - (rank - low) / (high - low) * (high_x - low_x)) < 0.501
-        ranks.append(rank)
-    assert ranks == sorted(ranks) and sorted(stems) == sorted(scores)
-    assert list(stems.values()) == sorted(set(stems.values()))
-    seen["equal ranks"] += len(set(ranks)) < len(ranks)
+    line = only([line.box for line in page.all("line") if line.box.top == line.box.bottom])
+    assert low < high and (line.left, line.right) == (low_x, high_x)
+
+    def is_at(x, rank):
+        return abs(x - low_x - (rank - low) / (high - low) * (high_x - low_x)) < 0.501
+
+    tick_marks = [mark.box.left for mark in page.all("line") if mark.box.left == mark.box.right]
+    assert all(is_at(x, rank) and x in tick_marks for rank, x in ticks)
+
+    ranks, stems = average_ranks(scores), {}
+    leads = sorted(page.all("polyline"), key=lambda lead: lead.points[1])
+    for lead in leads:
+        name, label = read_lead(page, lead)
+        assert abs(label - ranks[name]) < 0.00501 and low <= ranks[name] <= high
+        assert is_at(lead.points[0][0], ranks[name]) and lead.points[0][1] == line.top
+        stems[name] = segments(lead)[0]
+    assert len(leads) == len(scores)
+    assert list(stems) == sorted(scores, key=lambda name: (ranks[name], name))
+
+    dots = [dot.anchor for dot in page.all("circle") if dot.box.touches(line)]
+    assert sorted(dots) == [lead.points[0] for lead in leads]
+    for first, second in combinations(leads, 2):
+        assert not any(a.touches(b) for a in segments(first) for b in segments(second))
+    seen["equal ranks"] += len(set(ranks.values())) < len(ranks)
     return stems
 
 
@@ -95,19 +134,29 @@ def check_grid(svg, scores, order, p_values):
     return verdicts
 
 
-def check_bars(svg, stems, verdicts):
-    joined = set()
-    for bar in of_class(svg, "bar"):
-        left = int(bar.get("x"))
-        right = left + int(bar.get("width"))
-        joined |= set(combinations([name for name, x in stems.items() if left <= x <= right], 2))
+def check_bars(page, stems, verdicts):
     pairs = list(combinations(stems, 2))
     ties = {pair for pair in pairs if verdicts[pair] == "not_shown_to_differ"}
+    bars = page.all("rect", "bar")
+    runs = [[name for name, stem in stems.items() if bar.box.touches(stem)] for bar in bars]
+    joined = {pair for run in runs for pair in combinations(run, 2)}
     assert joined <= ties
 
-    listed = [tuple(item.text.split(" ≈ ")) for item in of_class(svg, "hidden-tie")]
+    # Two bars that touched would read as one, which joins the methods of both.
+    for first, second in combinations(bars, 2):
+        assert not first.box.touches(second.box)
+        seen["overlapping bars"] += second.box.left < first.box.right
+
+    # Nor may a bar lie along a lead, or anywhere that some stem doesn't reach.
+    for bar, run in zip(bars, runs):
+        assert bar.fill not in (page.paper.fill, "none")
+        assert all(stem.top < bar.box.top and bar.box.bottom < stem.bottom for stem in stems.values())
+        rivets = [dot.anchor[0] for dot in page.all("circle") if bar.box.touches(dot.box)]
+        assert len(run) >= 2 and sorted(rivets) == [stems[name].left for name in run]
+
+    listed = [tuple(item.text.split(" ≈ ")) for item in page.all("text", "hidden-tie")]
     assert sorted(listed) == sorted(ties - joined)
-    reversals = [item.text for item in of_class(svg, "reversal")]
+    reversals = [item.text for item in page.all("text", "reversal")]
     assert reversals == [f"{b} > {a}" for a, b in pairs if verdicts[a, b] == "worse"]
     seen.update({"bars": len(joined), "hidden ties": len(listed), "reversals": len(reversals)})
 
@@ -116,9 +165,10 @@ def check(columns, *options, is_exact=False):
     complete = [row for row in zip(*columns.values()) if None not in row]
     scores = dict(zip(columns, zip(*complete)))
     svg = draw(columns, *options)
-    stems = check_line(svg, scores)
+    page = Page(svg)
+    stems = check_line(page, scores)
     p_values = corrected_p_values(scores) if is_exact else None
-    check_bars(svg, stems, check_grid(svg, scores, list(stems), p_values))
+    check_bars(page, stems, check_grid(ElementTree.fromstring(svg), scores, list(stems), p_values))
 
 
 def random_columns(rng, methods, queries):
@@ -145,4 +195,5 @@ for _ in range(5):
 check(random_columns(rng, 12, 10_000))
 check(random_columns(rng, 60, 200))
 
-assert all(seen[case] for case in ["bars", "hidden ties", "reversals", "equal ranks"]), seen
+for case in ["bars", "overlapping bars", "hidden ties", "reversals", "equal ranks"]:
+    assert seen[case], case
