@@ -1,11 +1,12 @@
 #!/usr/bin/env python3
 """Reads the built program's pictures as a person would, by where things are drawn, and compares
 them with a model in exact fractions that shares no code with the program."""
+import colorsys
 import os
 import random
+import re
 import subprocess
-import xml.etree.ElementTree as ElementTree
-from collections import Counter
+from collections import Counter, namedtuple
 from fractions import Fraction
 from itertools import combinations
 from math import ceil
@@ -14,6 +15,7 @@ from shapes import Box, Page
 
 ALPHA = Fraction(1, 20)
 seen = Counter()  # The cases that the trials reached.
+Cell = namedtuple("Cell", "record p verdict")
 
 
 def draw(columns, *options):
@@ -25,14 +27,6 @@ def draw(columns, *options):
                          capture_output=True)
     assert run.returncode == 0, run.stderr
     return run.stdout
-
-
-def of_class(svg, name):
-    return svg.findall(f".//*[@class='{name}']")
-
-
-def texts(element):
-    return [text.text for text in element.findall("{*}text")]
 
 
 def only(items):
@@ -111,32 +105,71 @@ def check_line(page, scores):
     return stems
 
 
-def check_grid(svg, scores, order, p_values):
+def color_name(fill):
+    hue, saturation, _ = colorsys.rgb_to_hsv(*bytes.fromhex(fill[1:]))
+    if saturation < 0.05:
+        return "gray"
+    return "blue" if 190 <= hue * 360 <= 250 else "orange" if 15 <= hue * 360 <= 45 else fill
+
+
+def read_key(page):
+    """Returns the verdict that the picture's own key gives to each arrow and color."""
+    key = re.search(r"row's method won–tied–lost against the column's\. It tested as better "
+                    r"\((. )(\w+)\), as worse \((. )(\w+)\), or wasn't shown to differ \((\w+)\)",
+                    page.words())
+    assert len({key[2], key[4], key[5]}) == 3 and key[1] != key[3]
+    return {(key[1], key[2]): "better", (key[3], key[4]): "worse", ("", key[5]): "tie"}
+
+
+def read_grid(page, order):
+    """Returns each row's mean, and the Cell where each row meets each other method's column."""
+    corner = only([text for text in page.texts if text.text == "Mean"])
+    corner_x, corner_y = corner.anchor
+    names = sorted((text for text in page.texts if text.text in order), key=lambda text: text.anchor)
+    columns = [name for name in names if name.anchor[1] == corner_y]
+    rows = [name for name in names if name.anchor[1] > corner_y]
+    assert [name.text for name in columns] == [name.text for name in rows] == order
+    seen["slanted headings" if columns[0].angle else "level headings"] += 1
+
+    key, means, cells = read_key(page), {}, {}
+    rects = [rect for rect in page.all("rect") if rect.box.top > corner_y]
+    assert len(rects) == len(order) * (len(order) - 1)
+    for row in rows:
+        y = row.anchor[1]
+        means[row.text] = float(only(page.texts_touching(Box(corner_x - 1, y, corner_x, y))).text)
+        row_rects = [rect for rect in rects if rect.box.top < y < rect.box.bottom]
+        row_texts = page.texts_touching(Box.around([p for rect in row_rects for p in rect.points]))
+        for column in columns:
+            found = [rect for rect in row_rects if rect.box.left < column.anchor[0] < rect.box.right]
+            assert len(found) == (row.text != column.text)
+            for rect in found:
+                record, p_text = (text.text for text in row_texts if rect.box.holds(text.box))
+                arrow, p = p_text.split("p ")
+                cells[row.text, column.text] = Cell(record, p, key[arrow, color_name(rect.fill)])
+    return means, cells
+
+
+def check_grid(page, scores, order, p_values):
     """Returns the verdict that's shown for each pair."""
-    verdicts = {}
-    rows = of_class(svg, "row")
-    assert [texts(row)[0] for row in rows] == order
-    for a, row in zip(order, rows):
-        assert abs(float(texts(row)[1]) - sum(scores[a]) / len(scores[a]) / 10) < 0.0000501
-        cells = row.findall("{*}g")
-        assert len(cells) == len(order) - 1
-        for b, cell in zip([name for name in order if name != a], cells):
-            record, p_text = texts(cell)
-            signs = Counter((x > y) - (x < y) for x, y in zip(scores[a], scores[b]))
-            assert record == f"{signs[1]}–{signs[0]}–{signs[-1]}"
-            verdicts[a, b] = cell.get("class")
-            if verdicts[a, b] != "not_shown_to_differ":
-                assert verdicts[a, b] == ("better" if sum(scores[a]) > sum(scores[b]) else "worse")
-            if p_values:
-                assert (verdicts[a, b] == "not_shown_to_differ") == (p_values[a, b] > ALPHA)
-                p = p_values[a, b] * 1000
-                assert p_text.endswith("p < 0.001" if p < 1 else f"p = {ceil(p) / 1000:.3f}")
-    return verdicts
+    means, cells = read_grid(page, order)
+    for name, own in scores.items():
+        assert abs(means[name] - sum(own) / len(own) / 10) < 0.0000501
+    for (a, b), cell in cells.items():
+        signs = Counter((x > y) - (x < y) for x, y in zip(scores[a], scores[b]))
+        assert cell.record == f"{signs[1]}–{signs[0]}–{signs[-1]}"
+        assert cell.p == cells[b, a].p and (cell.verdict == "tie") == (cells[b, a].verdict == "tie")
+        if cell.verdict != "tie":
+            assert cell.verdict == ("better" if sum(scores[a]) > sum(scores[b]) else "worse")
+        if p_values:
+            assert (cell.verdict == "tie") == (p_values[a, b] > ALPHA)
+            p = p_values[a, b] * 1000
+            assert cell.p == ("< 0.001" if p < 1 else f"= {ceil(p) / 1000:.3f}")
+    return {pair: cell.verdict for pair, cell in cells.items()}
 
 
 def check_bars(page, stems, verdicts):
     pairs = list(combinations(stems, 2))
-    ties = {pair for pair in pairs if verdicts[pair] == "not_shown_to_differ"}
+    ties = {pair for pair in pairs if verdicts[pair] == "tie"}
     bars = page.all("rect", "bar")
     runs = [[name for name, stem in stems.items() if bar.box.touches(stem)] for bar in bars]
     joined = {pair for run in runs for pair in combinations(run, 2)}
@@ -164,20 +197,19 @@ def check_bars(page, stems, verdicts):
 def check(columns, *options, is_exact=False):
     complete = [row for row in zip(*columns.values()) if None not in row]
     scores = dict(zip(columns, zip(*complete)))
-    svg = draw(columns, *options)
-    page = Page(svg)
+    page = Page(draw(columns, *options))
     stems = check_line(page, scores)
     p_values = corrected_p_values(scores) if is_exact else None
-    check_bars(page, stems, check_grid(ElementTree.fromstring(svg), scores, list(stems), p_values))
+    check_bars(page, stems, check_grid(page, scores, list(stems), p_values))
 
 
 def random_columns(rng, methods, queries):
-    columns = {}
+    columns, prefix = {}, rng.choice(["m", "m", "A cross-encoder with a long name "])
     for method in range(methods):
         level, noise, luck = rng.randrange(6), rng.choice([1, 2, 8]), rng.choice([0, 0, 0.4])
-        columns[f"m{method}&co"] = [level + rng.randrange(noise) + 30 * (rng.random() < luck)
-                                    for _ in range(queries)]
-    columns["m0&co"].append(None)
+        columns[f"{prefix}{method}&co"] = [level + rng.randrange(noise) + 30 * (rng.random() < luck)
+                                           for _ in range(queries)]
+    columns[f"{prefix}0&co"].append(None)
     for name in list(columns)[1:]:
         columns[name].append(99)
     return columns
@@ -195,5 +227,6 @@ for _ in range(5):
 check(random_columns(rng, 12, 10_000))
 check(random_columns(rng, 60, 200))
 
-for case in ["bars", "overlapping bars", "hidden ties", "reversals", "equal ranks"]:
+for case in ["bars", "overlapping bars", "hidden ties", "reversals", "equal ranks",
+             "level headings", "slanted headings"]:
     assert seen[case], case

@@ -113,3 +113,7 @@ class Page:
 
     def texts_touching(self, box):
         return [text for text in self.texts if box.touches(text.box)]
+
+    def words(self):
+        """All the text, in reading order, so that a sentence can be found however it's wrapped."""
+        return " ".join(text.text for text in sorted(self.texts, key=lambda text: text.anchor[::-1]))
