@@ -8,12 +8,15 @@ import re
 import subprocess
 from collections import Counter, namedtuple
 from fractions import Fraction
-from itertools import combinations
+from itertools import combinations, pairwise
 from math import ceil
 
 from shapes import Box, Page
 
 ALPHA = Fraction(1, 20)
+TIES = "Ties that the bars can't show"
+REVERSALS = "Tested as better on scores, though not ahead on average rank"
+GRID = "Wins, ties and losses"
 seen = Counter()  # The cases that the trials reached.
 Cell = namedtuple("Cell", "record p verdict")
 
@@ -167,6 +170,16 @@ def check_grid(page, scores, order, p_values):
     return {pair: cell.verdict for pair, cell in cells.items()}
 
 
+def read_list(page, heading):
+    """Returns the items between this heading and the next."""
+    headings = [text for text in page.texts if text.text in (TIES, REVERSALS, GRID)]
+    for this, following in pairwise(sorted(headings, key=lambda text: text.box.top)):
+        if this.text == heading:
+            return sorted(text.text for text in page.texts
+                          if this.box.bottom < text.box.top < following.box.top)
+    return []
+
+
 def check_bars(page, stems, verdicts):
     pairs = list(combinations(stems, 2))
     ties = {pair for pair in pairs if verdicts[pair] == "tie"}
@@ -187,17 +200,32 @@ def check_bars(page, stems, verdicts):
         rivets = [dot.anchor[0] for dot in page.all("circle") if bar.box.touches(dot.box)]
         assert len(run) >= 2 and sorted(rivets) == [stems[name].left for name in run]
 
-    listed = [tuple(item.text.split(" ≈ ")) for item in page.all("text", "hidden-tie")]
-    assert sorted(listed) == sorted(ties - joined)
-    reversals = [item.text for item in page.all("text", "reversal")]
-    assert reversals == [f"{b} > {a}" for a, b in pairs if verdicts[a, b] == "worse"]
+    listed, reversals = read_list(page, TIES), read_list(page, REVERSALS)
+    assert listed == sorted(f"{a} ≈ {b}" for a, b in ties - joined)
+    assert reversals == sorted(f"{b} > {a}" for a, b in pairs if verdicts[a, b] == "worse")
     seen.update({"bars": len(joined), "hidden ties": len(listed), "reversals": len(reversals)})
+
+
+def check_legible(page):
+    """Nothing is off the page, and no text is crossed, covered or lost in its background."""
+    assert page.paper.box == page.box and all(page.box.holds(shape.box) for shape in page.shapes)
+    assert all(text.fill not in (page.paper.fill, "none") for text in page.texts)
+    for under, over in page.overlapping():
+        if "polyline" in (under.tag, over.tag):
+            lead, other = (under, over) if under.tag == "polyline" else (over, under)
+            assert other.tag != "text" or not any(part.touches(other.box) for part in segments(lead))
+        elif "text" in (under.tag, over.tag):
+            assert under.tag == "rect" and under.box.holds(over.box), (under, over)
+            assert under.fill != over.fill
+        else:
+            assert not under.tag == over.tag == "rect", (under, over)
 
 
 def check(columns, *options, is_exact=False):
     complete = [row for row in zip(*columns.values()) if None not in row]
     scores = dict(zip(columns, zip(*complete)))
     page = Page(draw(columns, *options))
+    check_legible(page)
     stems = check_line(page, scores)
     p_values = corrected_p_values(scores) if is_exact else None
     check_bars(page, stems, check_grid(page, scores, list(stems), p_values))
@@ -226,6 +254,11 @@ for _ in range(5):
     check(random_columns(rng, 12, 500))
 check(random_columns(rng, 12, 10_000))
 check(random_columns(rng, 60, 200))
+
+# Names and a title that are very wide, or that XML can't hold as they are.
+for name in ["W" * 200, "検索" * 40, "</text>]]>'", "مرحبا"]:
+    check({"a": [1, 2, 3], name: [2, 2, 1]}, "--title", name * 3, is_exact=True)
+check_legible(Page(draw({"a\x01": [1], "b\uffff": [2]}, "--title", "\x1b\ufffe")))
 
 for case in ["bars", "overlapping bars", "hidden ties", "reversals", "equal ranks",
              "level headings", "slanted headings"]:

@@ -47,6 +47,12 @@ class Shape:
     def __post_init__(self):
         self.box = Box.around(self.points)
 
+    def overlaps(self, other):
+        """Two rectangles are apart if there's a gap when either one is turned level."""
+        return all(Box.around(turned(self.points, -angle))
+                   .touches(Box.around(turned(other.points, -angle)))
+                   for angle in (self.angle, other.angle))
+
 
 def turned(points, degrees):
     c, s = cos(radians(degrees)), sin(radians(degrees))
@@ -113,6 +119,16 @@ class Page:
 
     def texts_touching(self, box):
         return [text for text in self.texts if box.touches(text.box)]
+
+    def overlapping(self):
+        """Yields each two shapes that overlap, in the order that they're painted."""
+        above = []
+        for at, shape in sorted(enumerate(self.shapes), key=lambda item: item[1].box.top):
+            above = [item for item in above if item[1].box.bottom >= shape.box.top]
+            for other_at, other in above:
+                if shape.box.touches(other.box) and shape.overlaps(other):
+                    yield (other, shape) if other_at < at else (shape, other)
+            above.append((at, shape))
 
     def words(self):
         """All the text, in reading order, so that a sentence can be found however it's wrapped."""
