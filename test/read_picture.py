@@ -9,11 +9,11 @@ import subprocess
 from collections import Counter, namedtuple
 from fractions import Fraction
 from itertools import combinations, pairwise
-from math import ceil
+from math import ceil, sqrt
 
 from shapes import Box, Page
 
-ALPHA = Fraction(1, 20)
+SHUFFLES = 100_000  # the default
 TIES = "Ties that the bars can't show"
 REVERSALS = "Tested as better on scores, though not ahead on average rank"
 GRID = "Wins, ties and losses"
@@ -46,13 +46,27 @@ def exact_p_value(first, second):
     return Fraction(sum(n for total, n in ways.items() if abs(total) >= real), 2 ** len(first))
 
 
-def corrected_p_values(scores):
-    tests = sorted((exact_p_value(scores[a], scores[b]), a, b) for a, b in combinations(scores, 2))
+def holm(p_values):
+    tests = sorted((p, a, b) for (a, b), p in p_values.items())
     corrected, highest = {}, 0
     for done, (p, a, b) in enumerate(tests):
         highest = max(highest, min(1, p * (len(tests) - done)))
         corrected[a, b] = corrected[b, a] = highest
     return corrected
+
+
+def corrected_p_ranges(scores):
+    """Returns the least and the most that each pair's corrected p-value may be. They're the same
+    where the tests are exact. Random shuffles are allowed five standard errors."""
+    least, most = {}, {}
+    for a, b in combinations(scores, 2):
+        p = exact_p_value(scores[a], scores[b])
+        is_exact = 2 ** sum(x != y for x, y in zip(scores[a], scores[b])) <= SHUFFLES
+        error = 0 if is_exact else 5 * sqrt(p * (1 - p) / SHUFFLES) + 5 / SHUFFLES
+        least[a, b], most[a, b] = max(p - error, 0), p + error
+        seen["sampled p-values"] += not is_exact and 0.001 < p < 0.1
+    least, most = holm(least), holm(most)
+    return {pair: (least[pair], most[pair]) for pair in least}
 
 
 def average_ranks(scores):
@@ -152,7 +166,19 @@ def read_grid(page, order):
     return means, cells
 
 
-def check_grid(page, scores, order, p_values):
+def check_p_value(cell, alpha, p_range):
+    places = max(len(alpha) - len("0."), 3)
+    step = Fraction(1, 10 ** places)
+    sign, digits = cell.p.split()
+    assert len(digits) == len("0.") + places and (sign == "=" or (sign, Fraction(digits)) == ("<", step))
+    assert (cell.verdict == "tie") == (Fraction(digits) > Fraction(alpha))
+    if p_range:
+        # Counted in steps and rounded up, with 0 for less than one step.
+        least, most = (0 if p < step else ceil(p / step) for p in p_range)
+        assert least <= (0 if sign == "<" else Fraction(digits) / step) <= most
+
+
+def check_grid(page, scores, order, alpha, p_ranges):
     """Returns the verdict that's shown for each pair."""
     means, cells = read_grid(page, order)
     for name, own in scores.items():
@@ -163,10 +189,7 @@ def check_grid(page, scores, order, p_values):
         assert cell.p == cells[b, a].p and (cell.verdict == "tie") == (cells[b, a].verdict == "tie")
         if cell.verdict != "tie":
             assert cell.verdict == ("better" if sum(scores[a]) > sum(scores[b]) else "worse")
-        if p_values:
-            assert (cell.verdict == "tie") == (p_values[a, b] > ALPHA)
-            p = p_values[a, b] * 1000
-            assert cell.p == ("< 0.001" if p < 1 else f"= {ceil(p) / 1000:.3f}")
+        check_p_value(cell, alpha, p_ranges and p_ranges[a, b])
     return {pair: cell.verdict for pair, cell in cells.items()}
 
 
@@ -187,6 +210,13 @@ def check_bars(page, stems, verdicts):
     runs = [[name for name, stem in stems.items() if bar.box.touches(stem)] for bar in bars]
     joined = {pair for run in runs for pair in combinations(run, 2)}
     assert joined <= ties
+
+    # The bars are the longest runs of neighbors that are allowed, and no others.
+    order = list(stems)
+    allowed = [set(order[a:b + 1]) for a, b in combinations(range(len(order)), 2)
+               if ties.issuperset(combinations(order[a:b + 1], 2))]
+    assert sorted(map(sorted, runs)) == sorted(
+        sorted(run) for run in allowed if not any(run < other for other in allowed))
 
     # Two bars that touched would read as one, which joins the methods of both.
     for first, second in combinations(bars, 2):
@@ -221,14 +251,26 @@ def check_legible(page):
             assert not under.tag == over.tag == "rect", (under, over)
 
 
-def check(columns, *options, is_exact=False):
-    complete = [row for row in zip(*columns.values()) if None not in row]
+def check_captions(page, scores, left_out, alpha, seed):
+    methods, queries, words = len(scores), len(next(iter(scores.values()))), page.words()
+    pairs = methods * (methods - 1) // 2
+    assert f"{methods} methods, ranked on the same {queries:,} quer" in words
+    assert re.findall(r"(\d+) other quer", words) == ([str(left_out)] if left_out else [])
+    assert ("too few queries" in words) == (Fraction(2, 2 ** queries) * pairs > Fraction(alpha))
+    assert f"{SHUFFLES:,} shuffles and seed {seed}." in words
+    assert f"correction for {pairs:,} pair" in words and words.endswith(f"if p ≤ {alpha}.")
+
+
+def check(columns, *options, alpha="0.05", seed=1, has_p_model=True):
+    rows = list(zip(*columns.values()))
+    complete = [row for row in rows if None not in row]
     scores = dict(zip(columns, zip(*complete)))
-    page = Page(draw(columns, *options))
+    page = Page(draw(columns, f"--alpha={alpha}", f"--seed={seed}", *options))
     check_legible(page)
+    check_captions(page, scores, len(rows) - len(complete), alpha, seed)
     stems = check_line(page, scores)
-    p_values = corrected_p_values(scores) if is_exact else None
-    check_bars(page, stems, check_grid(page, scores, list(stems), p_values))
+    p_ranges = corrected_p_ranges(scores) if has_p_model else None
+    check_bars(page, stems, check_grid(page, scores, list(stems), alpha, p_ranges))
 
 
 def random_columns(rng, methods, queries):
@@ -247,19 +289,25 @@ rng = random.Random(1)
 
 # With 12 queries the tests are exact, and a p-value needs no rounding.
 for _ in range(150):
-    check(random_columns(rng, rng.randint(2, 7), rng.choice([1, 8, 12, 12])), is_exact=True)
+    check(random_columns(rng, rng.randint(2, 7), rng.choice([1, 8, 12, 12])))
 
-# The size that the spec speaks of, and then far more queries and far more methods.
+# Other settings, with exact tests and with random shuffles.
+for seed in range(60):
+    check(random_columns(rng, rng.randint(2, 5), rng.choice([6, 12, 30, 70])),
+          alpha=rng.choice(["0.001", "0.01", "0.03125", "0.2", "0.9"]), seed=seed)
+
+# The size that the spec speaks of, and then far more queries and far more methods. The model's
+# p-values would take too long here.
 for _ in range(5):
-    check(random_columns(rng, 12, 500))
-check(random_columns(rng, 12, 10_000))
-check(random_columns(rng, 60, 200))
+    check(random_columns(rng, 12, 500), has_p_model=False)
+check(random_columns(rng, 12, 10_000), has_p_model=False)
+check(random_columns(rng, 60, 200), has_p_model=False)
 
 # Names and a title that are very wide, or that XML can't hold as they are.
 for name in ["W" * 200, "検索" * 40, "</text>]]>'", "مرحبا"]:
-    check({"a": [1, 2, 3], name: [2, 2, 1]}, "--title", name * 3, is_exact=True)
+    check({"a": [1, 2, 3], name: [2, 2, 1]}, "--title", name * 3)
 check_legible(Page(draw({"a\x01": [1], "b\uffff": [2]}, "--title", "\x1b\ufffe")))
 
 for case in ["bars", "overlapping bars", "hidden ties", "reversals", "equal ranks",
-             "level headings", "slanted headings"]:
+             "level headings", "slanted headings", "sampled p-values"]:
     assert seen[case], case
