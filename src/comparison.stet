@@ -27,6 +27,8 @@ pub type Comparison {
   pub readonly hidden_ties: List<(Int, Int)>,
 }
   claim @grid.size == @standings.size and every row in @grid { row.size == @standings.size }
+  // The methods are in order of average rank, and then of name.
+  claim is_in_order(@standings)
   // Wins, ties and losses add up to the number of queries for every pair.
   claim every row in @grid {
     every cell in row {
@@ -47,6 +49,30 @@ pub type Comparison {
     }
   }
 
+spec fn is_in_order(standings: [Standing]) -> Bool {
+  every b, later in standings {
+    every a in 0..b {
+      standings[a].doubled_rank_total < later.doubled_rank_total
+        or (standings[a].doubled_rank_total == later.doubled_rank_total
+          and standings[a].name <= later.name)
+    }
+  }
+}
+
+// Each of the table's methods has exactly one place, with its own name and its own rank on all of
+// the table's queries.
+spec fn places_each_method(table: Table, standings: [Standing]) -> Bool {
+  standings.size == table.methods.size
+    and (every column in 0..table.methods.size {
+      standings.count(standing => standing.column == column) == 1
+    })
+    and every standing in standings {
+      standing.column < table.methods.size
+        and standing.name == table.methods[standing.column]
+        and standing.doubled_rank_total == ranks.total_of_doubled_ranks(table, standing.column)
+    }
+}
+
 // This is kept apart from the code that finds the ties, so that one slip can't change both.
 spec fn share_a_bar(drawn: [Bar], a: Int, b: Int) -> Bool {
   any bar in drawn { bar.first <= a and b <= bar.last }
@@ -59,6 +85,8 @@ pub fn compare(table: Table, settings: Settings) -> Comparison {
   claim if succeeds {
     result.query_count == table.queries.size and result.standings.size == table.methods.size
   }
+
+  claim if succeeds { places_each_method(table, result.standings) }
 
   standings = rank(table)
   count = standings.size
@@ -86,7 +114,7 @@ pub fn compare(table: Table, settings: Settings) -> Comparison {
 }
 
 fn rank(table: Table) -> List<Standing> {
-  claim result.size == table.methods.size
+  claim places_each_method(table, result) and is_in_order(result)
 
   var standings = List.filled_by(table.methods.size, column => Standing {
     name: table.methods[column],

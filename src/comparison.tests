@@ -21,6 +21,11 @@ test "the highest mean isn't crowned" {
   expect result.hidden_ties.is_empty() and result.reversals().is_empty()
 }
 
+test "methods with the same average rank are placed by name" {
+  result = compared("query,c,worst,a,b\nq1,3,0,2,1\nq2,1,0,2,3\n")
+  expect result.standings.map(standing => standing.name) == ["a", "b", "c", "worst"]
+}
+
 test "a tie that no bar can show is listed" {
   result = compared(samples.hidden_tie())
   expect result.bars == [Bar { first: 1, last: 2 }]

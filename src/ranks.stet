@@ -13,8 +13,22 @@ fn doubled_rank(scores: [Score], own: Score) -> Int {
 
 pub fn doubled_rank_total(table: Table, method: Size) -> Int {
   require method < table.methods.size
+  claim result == total_of_doubled_ranks(table, method)
 
   table.queries.sum(query => doubled_rank(query.scores, query.scores[method]))
+}
+
+// On every query, a rank is 1, plus 1 for each higher score, plus a half for each other score
+// that's equal. This is kept apart from the code above, so that one slip can't change both.
+pub spec fn total_of_doubled_ranks(table: Table, method: Int) -> Int {
+  require 0 <= method < table.methods.size
+
+  table.queries.sum(query => {
+    own = query.scores[method]
+    2
+      + 2 * query.scores.count(score => score > own)
+      + (query.scores.count(score => score == own) - 1)
+  })
 }
 
 pub data Record { wins: Size, ties: Size, losses: Size }
