@@ -35,6 +35,10 @@ pub type Comparison {
       cell.record.wins + cell.record.ties + cell.record.losses == @query_count
     }
   }
+  // Both sides of a pair tell the same story, so the claims below cover the grid's lower half too.
+  claim every a in 0..@grid.size {
+    every b in 0..@grid.size { are_mirrors(@grid[a][b], @grid[b][a]) }
+  }
   // A bar never joins two methods that tested as different.
   claim every a in 0..@grid.size {
     every b in a + 1..@grid.size {
@@ -57,6 +61,15 @@ spec fn is_in_order(standings: [Standing]) -> Bool {
           and standings[a].name <= later.name)
     }
   }
+}
+
+spec fn are_mirrors(one: Matchup, other: Matchup) -> Bool {
+  one.record.wins == other.record.losses
+    and one.record.ties == other.record.ties
+    and one.record.losses == other.record.wins
+    and one.p_value == other.p_value
+    and (one.verdict is :better) == (other.verdict is :worse)
+    and (one.verdict is :worse) == (other.verdict is :better)
 }
 
 // Each of the table's methods has exactly one place, with its own name and its own rank on all of
@@ -91,13 +104,7 @@ pub fn compare(table: Table, settings: Settings) -> Comparison {
   standings = rank(table)
   count = standings.size
   p_values = test_pairs(table, standings, settings)
-  grid = List.filled_by(
-    count,
-    a => List.filled_by(
-      count,
-      b => matchup(table, standings[a].column, standings[b].column, p_values[a][b], settings.alpha),
-    ),
-  )
+  grid = fill_grid(table, standings, p_values, settings.alpha)
 
   found = bars.find(count, (a, b) => grid[a][b].verdict is not :not_shown_to_differ)
   hidden_ties =
@@ -127,8 +134,8 @@ fn rank(table: Table) -> List<Standing> {
   standings
 }
 
-// Returns the corrected p-value for each two places.
-fn test_pairs(table: Table, standings: [Standing], settings: Settings) -> List<List<Probability>> {
+// Returns the corrected p-value of each pair of places, in the order of `bars.pairs`.
+fn test_pairs(table: Table, standings: [Standing], settings: Settings) -> List<Probability> {
   pairs = bars.pairs(standings.size)
   check_shuffles(pairs.size, settings)
 
@@ -139,14 +146,42 @@ fn test_pairs(table: Table, standings: [Standing], settings: Settings) -> List<L
     permutation.p_value(paired, settings.shuffles, settings.seed)
   })
 
-  var p_values = List.filled(standings.size, List.filled(standings.size, permutation.certain))
-  for at, p in holm.correct(uncorrected) {
-    (a, b) = pairs[at]
-    p_values[a][b] = p
-    p_values[b][a] = p
+  holm.correct(uncorrected)
+}
+
+// Each pair is judged once, from its better place, so that its two cells can't disagree.
+fn fill_grid(
+  table: Table,
+  standings: [Standing],
+  p_values: [Probability],
+  alpha: Alpha,
+) -> List<List<Matchup>> {
+  claim result.size == standings.size and every row in result { row.size == standings.size }
+  claim every a in 0..result.size {
+    every b in 0..result.size { are_mirrors(result[a][b], result[b][a]) }
   }
 
-  p_values
+  claim every a in 0..result.size {
+    every b in 0..result.size {
+      result[a][b].record.wins + result[a][b].record.ties + result[a][b].record.losses
+        == table.queries.size
+    }
+  }
+
+  against_itself = Matchup {
+    record: Record { wins: 0, ties: table.queries.size, losses: 0 },
+    p_value: permutation.certain,
+    verdict: :not_shown_to_differ,
+  }
+
+  var grid = List.filled(standings.size, List.filled(standings.size, against_itself))
+  for at, (a, b) in bars.pairs(standings.size) {
+    cell = matchup(table, standings[a].column, standings[b].column, p_values[at], alpha)
+    grid[a][b] = cell
+    grid[b][a] = cell.mirrored()
+  }
+
+  grid
 }
 
 // With too few shuffles, one bar would join every method and say nothing about the scores.
@@ -172,6 +207,21 @@ fn matchup(table: Table, method: Size, rival: Size, p_value: Probability, alpha:
   }
 
   Matchup { record: ranks.record(table, method, rival), p_value, verdict }
+}
+
+// The same matchup, from the rival's side.
+fn Matchup.mirrored(self) -> Matchup {
+  claim are_mirrors(self, result)
+
+  Matchup {
+    record: Record { wins: @record.losses, ties: @record.ties, losses: @record.wins },
+    p_value: @p_value,
+    verdict: match @verdict {
+      :better => :worse
+      :worse => :better
+      :not_shown_to_differ => :not_shown_to_differ
+    },
+  }
 }
 
 pub fn Comparison.average_rank(self, place: Size) -> F64 {
