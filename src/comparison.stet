@@ -35,6 +35,12 @@ pub type Comparison {
       cell.record.wins + cell.record.ties + cell.record.losses == @query_count
     }
   }
+  // A pair tested as different just when its corrected p-value is at most alpha.
+  claim every row in @grid {
+    every cell in row {
+      (cell.verdict is :not_shown_to_differ) == (cell.p_value > @settings.alpha)
+    }
+  }
   // Both sides of a pair tell the same story, so the claims below cover the grid's lower half too.
   claim every a in 0..@grid.size {
     every b in 0..@grid.size { are_mirrors(@grid[a][b], @grid[b][a]) }
@@ -86,6 +92,25 @@ spec fn places_each_method(table: Table, standings: [Standing]) -> Bool {
     }
 }
 
+// Each cell counts the queries that its row's method won, tied and lost against its column's.
+spec fn has_true_records(table: Table, standings: [Standing], grid: [List<Matchup>]) -> Bool {
+  require places_each_method(table, standings)
+
+  grid.size == standings.size and every a, row in grid {
+    row.size == standings.size and every b, cell in row {
+      is_record_of(table, standings[a].column, standings[b].column, cell.record)
+    }
+  }
+}
+
+spec fn is_record_of(table: Table, method: Size, rival: Size, record: Record) -> Bool {
+  require method < table.methods.size, rival < table.methods.size
+
+  record.wins == table.queries.count(query => query.scores[method] > query.scores[rival])
+    and record.losses == table.queries.count(query => query.scores[rival] > query.scores[method])
+    and record.wins + record.ties + record.losses == table.queries.size
+}
+
 // This is kept apart from the code that finds the ties, so that one slip can't change both.
 spec fn share_a_bar(drawn: [Bar], a: Int, b: Int) -> Bool {
   any bar in drawn { bar.first <= a and b <= bar.last }
@@ -99,7 +124,14 @@ pub fn compare(table: Table, settings: Settings) -> Comparison {
     result.query_count == table.queries.size and result.standings.size == table.methods.size
   }
 
-  claim if succeeds { places_each_method(table, result.standings) }
+  claim if succeeds {
+    result.settings == settings and result.left_out_count == table.left_out.size
+  }
+
+  claim if succeeds {
+    places_each_method(table, result.standings)
+      and has_true_records(table, result.standings, result.grid)
+  }
 
   standings = rank(table)
   count = standings.size
@@ -156,15 +188,15 @@ fn fill_grid(
   p_values: [Probability],
   alpha: Alpha,
 ) -> List<List<Matchup>> {
-  claim result.size == standings.size and every row in result { row.size == standings.size }
+  proved require places_each_method(table, standings)
+  claim has_true_records(table, standings, result)
   claim every a in 0..result.size {
     every b in 0..result.size { are_mirrors(result[a][b], result[b][a]) }
   }
 
-  claim every a in 0..result.size {
-    every b in 0..result.size {
-      result[a][b].record.wins + result[a][b].record.ties + result[a][b].record.losses
-        == table.queries.size
+  claim every row in result {
+    every cell in row {
+      (cell.verdict is :not_shown_to_differ) == (cell.p_value > alpha)
     }
   }
 
@@ -175,7 +207,15 @@ fn fill_grid(
   }
 
   var grid = List.filled(standings.size, List.filled(standings.size, against_itself))
-  for at, (a, b) in bars.pairs(standings.size) {
+  pairs = bars.pairs(standings.size)
+  for at, (a, b) in pairs {
+    invariant grid.size == standings.size and every row in grid { row.size == standings.size }
+    invariant every i in 0..grid.size { grid[i][i] == against_itself }
+    invariant every (i, j) in pairs[..at] {
+      is_record_of(table, standings[i].column, standings[j].column, grid[i][j].record)
+        and is_record_of(table, standings[j].column, standings[i].column, grid[j][i].record)
+    }
+
     cell = matchup(table, standings[a].column, standings[b].column, p_values[at], alpha)
     grid[a][b] = cell
     grid[b][a] = cell.mirrored()
@@ -196,7 +236,10 @@ fn paired_scores(table: Table, method: Size, rival: Size) -> List<(Score, Score)
 }
 
 fn matchup(table: Table, method: Size, rival: Size, p_value: Probability, alpha: Alpha) -> Matchup {
+  require method < table.methods.size, rival < table.methods.size
   claim (result.verdict is :not_shown_to_differ) == (p_value > alpha)
+  claim is_record_of(table, method, rival, result.record)
+    and is_record_of(table, rival, method, result.mirrored().record)
 
   verdict: Verdict = if p_value > alpha {
     :not_shown_to_differ
