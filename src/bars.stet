@@ -65,10 +65,19 @@ pub fn pairs(count: Size) -> List<(Int, Int)> {
   }
 
   claim every pair in result { 0 <= pair.0 < pair.1 < count }
+  claim every later in 0..result.size {
+    every earlier in 0..later { result[earlier] != result[later] }
+  }
 
   var found = List<(Int, Int)>()
   for first in 0..count {
-    for second in first + 1..count { found.push((first, second)) }
+    invariant every pair in found { pair.0 < first }
+
+    for second in first + 1..count {
+      invariant every pair in found { pair.0 < first or (pair.0 == first and pair.1 < second) }
+
+      found.push((first, second))
+    }
   }
 
   found

@@ -133,6 +133,22 @@ pub fn compare(table: Table, settings: Settings) -> Comparison {
       and has_true_records(table, result.standings, result.grid)
   }
 
+  // Each pair gets the p-value of a test on its own two methods' scores, corrected for all the
+  // pairs.
+  claim if succeeds {
+    pairs = bars.pairs(table.methods.size)
+    corrected = holm.correct(
+      pairs.map(
+        ((a, b)) => permutation.p_value(
+          paired_scores(table, result.standings[a].column, result.standings[b].column),
+          settings.shuffles,
+          settings.seed,
+        )
+      )
+    )
+    every at, (a, b) in pairs { result.grid[a][b].p_value == corrected[at] }
+  }
+
   standings = rank(table)
   count = standings.size
   p_values = test_pairs(table, standings, settings)
@@ -190,6 +206,7 @@ fn fill_grid(
 ) -> List<List<Matchup>> {
   proved require places_each_method(table, standings)
   claim has_true_records(table, standings, result)
+  claim every at, (a, b) in bars.pairs(standings.size) { result[a][b].p_value == p_values[at] }
   claim every a in 0..result.size {
     every b in 0..result.size { are_mirrors(result[a][b], result[b][a]) }
   }
@@ -210,6 +227,7 @@ fn fill_grid(
   pairs = bars.pairs(standings.size)
   for at, (a, b) in pairs {
     invariant grid.size == standings.size and every row in grid { row.size == standings.size }
+    invariant every done, (i, j) in pairs[..at] { grid[i][j].p_value == p_values[done] }
     invariant every i in 0..grid.size { grid[i][i] == against_itself }
     invariant every (i, j) in pairs[..at] {
       is_record_of(table, standings[i].column, standings[j].column, grid[i][j].record)
@@ -232,6 +250,12 @@ fn check_shuffles(pair_count: Size, settings: Settings) {
 }
 
 fn paired_scores(table: Table, method: Size, rival: Size) -> List<(Score, Score)> {
+  require method < table.methods.size, rival < table.methods.size
+  claim result.size == table.queries.size
+  claim every at, query in table.queries {
+    result[at].0 == query.scores[method] and result[at].1 == query.scores[rival]
+  }
+
   table.queries.map(query => (query.scores[method], query.scores[rival]))
 }
 
