@@ -120,6 +120,11 @@ spec fn share_a_bar(drawn: [Bar], a: Int, b: Int) -> Bool {
 pub data TooFewShuffles { pair_count: Size, needed: Int? }
 
 pub fn compare(table: Table, settings: Settings) -> Comparison {
+  // It only refuses if the least p-value, 1 / (shuffles + 1), is above each pair's share of alpha.
+  claim fails
+    == (settings.alpha.units / bars.pairs(table.methods.size).size * (settings.shuffles + 1)
+      < permutation.certain.units)
+
   claim if succeeds {
     result.query_count == table.queries.size and result.standings.size == table.methods.size
   }
@@ -147,6 +152,16 @@ pub fn compare(table: Table, settings: Settings) -> Comparison {
       )
     )
     every at, (a, b) in pairs { result.grid[a][b].p_value == corrected[at] }
+  }
+
+  // Of two methods that differ, the better is the one that their test favors.
+  claim if succeeds {
+    every (a, b) in bars.pairs(table.methods.size) {
+      is_favored = permutation.favors_first(
+        paired_scores(table, result.standings[a].column, result.standings[b].column)
+      )
+      result.grid[a][b].verdict != if is_favored { :worse } else { :better }
+    }
   }
 
   standings = rank(table)
@@ -206,6 +221,17 @@ fn fill_grid(
 ) -> List<List<Matchup>> {
   proved require places_each_method(table, standings)
   claim has_true_records(table, standings, result)
+  claim every (a, b) in bars.pairs(standings.size) {
+    result[a][b].verdict
+      != if permutation.favors_first(
+        paired_scores(table, standings[a].column, standings[b].column)
+      ) {
+        :worse
+      } else {
+        :better
+      }
+  }
+
   claim every at, (a, b) in bars.pairs(standings.size) { result[a][b].p_value == p_values[at] }
   claim every a in 0..result.size {
     every b in 0..result.size { are_mirrors(result[a][b], result[b][a]) }
@@ -297,6 +323,13 @@ pub fn Comparison.average_rank(self, place: Size) -> F64 {
 
 // Returns the pairs whose test favors the method in the later place.
 pub fn Comparison.reversals(self) -> List<(Int, Int)> {
+  claim every (a, b) in result { 0 <= a < b < @grid.size and @grid[b][a].verdict is :better }
+  claim every b in 0..@grid.size {
+    every a in 0..b {
+      if @grid[b][a].verdict is :better { result.has((a, b)) }
+    }
+  }
+
   bars.pairs(@standings.size).filter(((a, b)) => @grid[a][b].verdict is :worse)
 }
 
