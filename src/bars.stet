@@ -15,8 +15,32 @@ pub fn find(count: Size, differ: pure fn(Int, Int) -> Bool) -> List<Bar> {
     }
   }
 
+  // Two methods are only left without a bar if it would take in two that differ.
+  claim every from in 0..count {
+    every to in from + 1..count {
+      if none_differ(from, to, differ) {
+        any bar in result { bar.first <= from and to <= bar.last }
+      }
+    }
+  }
+
+  // No bar is inside another.
+  claim every at, later in result {
+    every earlier in result[..at] { earlier.first < later.first and earlier.last < later.last }
+  }
+
   var bars = List<Bar>(), last = 0
   for first in 0..count {
+    invariant every bar in bars { bar.first < first and bar.last <= last }
+    invariant last <= first or any bar in bars { bar.first <= first and bar.last == last }
+    invariant every from in 0..first {
+      every to in from + 1..count {
+        if none_differ(from, to, differ) {
+          any bar in bars { bar.first <= from and to <= bar.last }
+        }
+      }
+    }
+
     last = max(last, first)
     reached = last
     while last + 1 < count and can_join(first, last + 1, differ) { last += 1 }
@@ -26,6 +50,12 @@ pub fn find(count: Size, differ: pure fn(Int, Int) -> Bool) -> List<Bar> {
   }
 
   bars
+}
+
+spec fn none_differ(first: Int, last: Int, differ: pure fn(Int, Int) -> Bool) -> Bool {
+  every a in first..last {
+    every b in a + 1..last + 1 { not differ(a, b) }
+  }
 }
 
 fn can_join(first: Size, newcomer: Size, differ: pure fn(Int, Int) -> Bool) -> Bool {

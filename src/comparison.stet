@@ -51,6 +51,14 @@ pub type Comparison {
       if share_a_bar(@bars, a, b) { @grid[a][b].verdict is :not_shown_to_differ }
     }
   }
+  // Two methods only lack a bar if it would take in two that tested as different.
+  claim every first in 0..@grid.size {
+    every last in first + 1..@grid.size {
+      share_a_bar(@bars, first, last) or any a in first..last {
+        any b in a + 1..last + 1 { @grid[a][b].verdict is not :not_shown_to_differ }
+      }
+    }
+  }
   // Any tie that the bars don't show is listed, and nothing else is.
   claim every a in 0..@grid.size {
     every b in a + 1..@grid.size {
