@@ -17,6 +17,18 @@ pub type Table {
   claim @methods.size >= 2 and @queries.size >= 1
   // Every method has a score on every query.
   claim every query in @queries { query.scores.size == @methods.size }
+  // A name stands for one method.
+  claim are_distinct(@methods)
+  // No query counts twice, and the order of the queries is fixed by their ids.
+  claim every later in 0..@queries.size {
+    every earlier in 0..later { @queries[earlier].id < @queries[later].id }
+  }
+
+spec fn are_distinct(names: [Text]) -> Bool {
+  every later in 0..names.size {
+    every earlier in 0..later { names[earlier] != names[later] }
+  }
+}
 
 pub type Problem =
   | too_few_methods
@@ -50,6 +62,11 @@ pub fn parse(text: Str) -> Table {
 
   var queries = List<Query>(), left_out = List<Text>(), seen = Set<Text>()
   while reader.next() {
+    invariant every query in queries { seen.has(query.id) }
+    invariant every later in 0..queries.size {
+      every earlier in 0..later { queries[earlier].id != queries[later].id }
+    }
+
     row = reader.row
     if row.all(cell => cell.is_blank()) { continue }
     if row.size != methods.size + 1 {
@@ -73,7 +90,7 @@ pub fn parse(text: Str) -> Table {
 }
 
 fn parse_header(row: [Text]) -> List<Text> {
-  claim if succeeds { result.size >= 2 }
+  claim if succeeds { result.size >= 2 and are_distinct(result) }
 
   if row.size < 3 { fail Problem.too_few_methods }
   var methods = List<Text>()

@@ -27,6 +27,26 @@ test "a query that one method has no score for is left out for all" {
   expect table.left_out == ["q1"]
 }
 
+test "each score stays with its own query and method, wherever others are missing" (
+  rows: List<[u8?; 3]>,
+) {
+  var text = "query,a,b,c\nfull,1,2,3\n"
+  var kept: List<Query> = [Query { id: "full", scores: [1.0, 2.0, 3.0] }], left_out = List<Text>()
+  for at, row in rows {
+    cells = row.map(cell => if cell is some(score) { "{score}" } else { "" })
+    text.add("q{at},{cells.join(",")}\n")
+    if row is [some(a), some(b), some(c)] {
+      kept.push(Query { id: "q{at}", scores: [Score(F64(a)), Score(F64(b)), Score(F64(c))] })
+    } else {
+      left_out.push("q{at}")
+    }
+  }
+
+  table = parse(text)
+  expect table.queries == kept.sorted_by(query => query.id[..])
+  expect table.left_out == left_out.sorted()
+}
+
 test "a table needs two methods, each with a name of its own" {
   expect parse("") fails Problem.too_few_methods
   expect parse("query,a\nq,1\n") fails Problem.too_few_methods
