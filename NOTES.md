@@ -30,4 +30,5 @@
 - The line covers just the whole ranks around the methods, so it needn't start at 1.
 - A repeated query id or method name, a row of the wrong length and an infinite score are refused.
   A row of blank cells is skipped. Semicolons and bars also work as separators.
-- `--out` may not name the input file.
+- `--out` may not name the input file, even through a link or when standard input is redirected
+  from it.

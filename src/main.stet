@@ -29,16 +29,29 @@ const bad_command: u8 = 2
 const output_lost: u8 = 3
 
 fn read_input(options: Options) -> List<u8> {
-  if options.file?.path() is some(input) and options.out?.path() is some(output) {
-    // If the output can't be looked at, saving it will fail and say why.
-    is_input = io.is_same_file(input, output) catch _ { false }
-    if is_input {
-      fail Failure { exit_code: bad_command, message: "--out is the input file" }
-    }
+  read_unless_output(options.file?.path(), options.out?.path()) catch io.Error(e) {
+    fail Failure { exit_code: bad_command, message: "{e}" }
+  }
+}
+
+fn read_unless_output(input: Path?, output: Path?) -> List<u8> {
+  if input is some(path) {
+    refuse_as_output(io.stat(path), output)
+  } else if io.open_stdin() is some(redirected) {
+    refuse_as_output(redirected.stat(), output)
+    return redirected.read_all()
   }
 
-  io.reader_or_stdin(options.file?.path()).read_all() catch e {
-    fail Failure { exit_code: bad_command, message: "{e}" }
+  io.reader_or_stdin(input).read_all()
+}
+
+fn refuse_as_output(input: io.Stat?, output: Path?) {
+  path = output else return
+
+  // If the output can't be looked at, saving it will fail and say why.
+  existing = io.stat(path) catch _ { none }
+  if input is some(source) and existing is some(target) and source.is_same_file(target) {
+    fail Failure { exit_code: bad_command, message: "--out is the input file" }
   }
 }
 

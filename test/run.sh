@@ -24,6 +24,17 @@ expect_text picture.svg '>BM25<'
 expect_exit 0 "$PROGRAM" < in
 diff picture.svg out
 
+# The scores are never overwritten, however they're reached.
+cp in kept
+ln -s in link
+expect_exit 2 "$PROGRAM" in --out link
+expect_exit 2 "$PROGRAM" --out in < in
+expect_text err '--out is the input file'
+expect_exit 2 "$PROGRAM" - --out link < in
+diff kept in
+expect_exit 0 "$PROGRAM" --out again.svg < in
+diff picture.svg again.svg
+
 printf 'query,\377,b\nq1,1,2\n' > latin1
 expect_exit 1 "$PROGRAM" latin1
 expect_text err "isn't UTF-8"
