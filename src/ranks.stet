@@ -59,6 +59,7 @@ pub fn record(table: Table, method: Size, rival: Size) -> Record {
 pub fn mean_score(table: Table, method: Size) -> F64 {
   require method < table.methods.size
 
-  // Dividing first keeps a total of huge scores from overflowing.
-  table.queries.sum(query => query.scores[method] / F64(table.queries.size))
+  // Dividing first keeps a total of huge scores from overflowing, except by its rounding.
+  total = table.queries.sum(query => query.scores[method] / F64(table.queries.size))
+  total.clamp(-F64.max_value(), F64.max_value())
 }

@@ -1,3 +1,4 @@
+import ./samples
 import ./scores
 
 const sample = "query,a,b,c\nq1,0.9,0.5,0.1\nq2,0.2,0.2,0.8\nq3,0,-0,0.0\n"
@@ -30,4 +31,11 @@ test "averages scores, however large" {
   table = scores.parse("query,a,b\nq1,1,1.5e308\nq2,2,1.5e308\n")
   expect mean_score(table, 0) == 1.5
   expect mean_score(table, 1) == 1.5e308
+}
+
+test "rounding can't take the mean of the largest scores to infinity" {
+  most = F64.max_value()
+  table =
+    scores.parse(samples.table_text("a,b", [(3, "1.7976931348623157e308,-1.7976931348623157e308")]))
+  expect mean_score(table, 0) == most and mean_score(table, 1) == -most
 }
