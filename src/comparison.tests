@@ -60,6 +60,10 @@ test "the fewest shuffles that are accepted can show a difference" {
   }
 }
 
+test "100,000 shuffles are enough for 100 methods" {
+  expect check_shuffles(100 * 99 / 2, Settings { ..usual, shuffles: 100_000 }) succeeds
+}
+
 // Without the correction, about 60 of these trials would find a difference.
 test "methods that are alike test as different in about one trial in twenty, at most" {
   var rng = random.new(1), false_alarms = 0

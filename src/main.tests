@@ -91,6 +91,30 @@ test "a bad table exits with 1, and leaves the old picture" with scenarios {
   })
 }
 
+test "a refused table is told what's wrong with it" with scenarios {
+  (table, message): (Str, Str) = each(
+    ("query,a\n", "the first row must name the query column, and then at least two methods"),
+    ("query,a,,c\n", "column 3 has no method's name"),
+    ("query,a,a\n", `two methods are named "a"`),
+    ("query,a,b\nq,1\n", "line 2: expected 3 cells, but found 2"),
+    ("query,a,b\nq,1,2\n q ,3,4\n", `line 3: query "q" appears twice`),
+    ("query,a,b\nq,1,\n", "no query has a score for every method"),
+  )
+
+  with_tool(() => { expect run_command("", input: table) == refused(1, message) })
+}
+
+test "101 methods need more than the default shuffles" with scenarios {
+  with_tool(() => {
+    names = List.filled_by(101, method => "m{method}").join(",")
+    table = samples.table_text(names, [(1, List.filled(101, "0").join(","))])
+    expect run_command("", input: table) == refused(
+      2,
+      "too few shuffles to show any difference among 5,050 pairs of methods: --shuffles must be at least 101000",
+    )
+  })
+}
+
 test "a bad command exits with 2" with scenarios {
   with_tool(() => {
     expect run_command("x") == refused(2, `"x": no such file or folder`)

@@ -11,6 +11,7 @@ test "reads what spreadsheets and data frames write" {
     each(
       "query\ta\tb\nq\t1\t2\n",
       "query;a;b\nq;1;2",
+      "query|a|b\nq|1|2",
       ",a,b\nq,1,2\n",
       "\u{feff}query,\"a\",b\r\n\r\nq,1,\"2\"\r\n,,\r\n",
     )

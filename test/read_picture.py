@@ -9,7 +9,7 @@ import subprocess
 from collections import Counter, namedtuple
 from fractions import Fraction
 from itertools import combinations, pairwise
-from math import ceil, sqrt
+from math import ceil, floor, sqrt
 
 from shapes import Box, Page
 
@@ -113,6 +113,10 @@ def check_line(page, scores):
         stems[name] = segments(lead)[0]
     assert len(leads) == len(scores)
     assert list(stems) == sorted(scores, key=lambda name: (ranks[name], name))
+
+    # The line covers just the whole ranks around the methods.
+    around = floor(min(ranks.values())), ceil(max(ranks.values()))
+    assert (low, high) == (around if around[0] < around[1] else (around[0] - 1, around[1] + 1))
 
     dots = [dot.anchor for dot in page.all("circle") if dot.box.touches(line)]
     assert sorted(dots) == [lead.points[0] for lead in leads]
