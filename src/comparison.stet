@@ -127,11 +127,14 @@ spec fn share_a_bar(drawn: [Bar], a: Int, b: Int) -> Bool {
 // No pair could test as different, whatever its scores. `needed` is none if no number would do.
 pub data TooFewShuffles { pair_count: Size, needed: Int? }
 
+// The least p-value, which is 1 / (shuffles + 1), is above each pair's share of alpha.
+spec fn has_too_few_shuffles(pair_count: Int, settings: Settings) -> Bool {
+  pair_count <= 0
+    or settings.alpha.units / pair_count * (settings.shuffles + 1) < permutation.certain.units
+}
+
 pub fn compare(table: Table, settings: Settings) -> Comparison {
-  // It only refuses if the least p-value, 1 / (shuffles + 1), is above each pair's share of alpha.
-  claim fails
-    == (settings.alpha.units / bars.pairs(table.methods.size).size * (settings.shuffles + 1)
-      < permutation.certain.units)
+  claim fails == has_too_few_shuffles(bars.pairs(table.methods.size).size, settings)
 
   claim if succeeds {
     result.query_count == table.queries.size and result.standings.size == table.methods.size
@@ -278,6 +281,9 @@ fn fill_grid(
 
 // With too few shuffles, one bar would join every method and say nothing about the scores.
 fn check_shuffles(pair_count: Size, settings: Settings) {
+  require pair_count > 0
+  claim fails == has_too_few_shuffles(pair_count, settings)
+
   needed = permutation.shuffles_to_reach(Probability(settings.alpha.div(pair_count, :down)))
   if needed is some(least) and settings.shuffles >= least { return }
   fail TooFewShuffles { pair_count, needed }

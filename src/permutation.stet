@@ -34,6 +34,10 @@ pub fn favors_first(pairs: [(Score, Score)]) -> Bool { Sample.new(pairs).differe
 
 // Returns the fewest shuffles that can give a p-value as small as `p`.
 pub fn shuffles_to_reach(p: Probability) -> Int? {
+  claim every shuffles: Shuffles {
+    (result is some(least) and shuffles >= least) == (p.units * (shuffles + 1) >= certain.units)
+  }
+
   if p == 0 { none } else { certain.units.ceil_div(p.units) - 1 }
 }
 
