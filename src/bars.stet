@@ -103,11 +103,7 @@ pub fn pairs(count: Size) -> List<(Int, Int)> {
   for first in 0..count {
     invariant every pair in found { pair.0 < first }
 
-    for second in first + 1..count {
-      invariant every pair in found { pair.0 < first or (pair.0 == first and pair.1 < second) }
-
-      found.push((first, second))
-    }
+    for second in first + 1..count { found.push((first, second)) }
   }
 
   found

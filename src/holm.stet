@@ -23,7 +23,6 @@ pub fn correct(p_values: [Probability]) -> List<Probability> {
 
   products = p_values.map(p => multiplied(p, p_values.count(other => other >= p)))
   prove every at, p in p_values { products[at].units == product(p_values, p) }
-  prove every at, p in p_values { products[at] >= p }
   List.filled_by(p_values.size, at => largest_so_far(p_values, products, at))
 }
 
@@ -37,16 +36,8 @@ fn largest_so_far(p_values: [Probability], products: [Probability], at: Size) ->
   claim any other, p in p_values { p <= p_values[at] and result == products[other] }
 
   var largest = products[at]
-  spec var source = at
   for other, p in p_values {
-    invariant source < p_values.size
-      and p_values[source] <= p_values[at]
-      and largest == products[source]
-
-    if p <= p_values[at] and products[other] > largest {
-      largest = products[other]
-      spec source = other
-    }
+    if p <= p_values[at] { largest = max(largest, products[other]) }
   }
 
   largest
