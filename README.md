@@ -42,24 +42,44 @@ and about 20 seconds on 200,000.
   stems fan out, so a bar joins just the stems that it crosses.
 
 ## What's proved, and what's only tested
-Proved, for every table, of the results that the picture is drawn from:
-- A bar never joins two methods that tested as different.
-- Any two methods that didn't test as different share a bar or are listed as a tie, and no other
-  pair is listed.
-- Every query that's kept has as many scores as there are methods.
-- For every pair, wins, ties and losses add up to the number of those queries.
-- The correction never lowers a p-value.
-- The ends that are worked out for a bar take in its own methods' stems, and are at least 10 pixels
-  from all the others.
+The proofs start from the table as it was read, and stop at the results that the picture is drawn
+from. For every table and every setting:
+- **Queries.** Each one that's kept has as many scores as there are methods. No query's id or
+  method's name appears twice.
+- **Ranks.** Each method is placed once, under its own name, with its total of ranks over all those
+  queries. They're in order of that total, and so of average rank, and then of name.
+- **Records.** Each cell counts the queries that its row's method won, tied and lost against its
+  column's, and those add up to the number of queries.
+- **P-values.** Each pair gets the result of the test on its own two methods' scores, with Holm's
+  correction for all the pairs. What the test returns is only tested.
+- **The correction** is exactly Holm's, and never lowers a p-value. If n pairs are truly alike, none
+  of them is called different unless one has an uncorrected p-value of at most alpha / n. That this
+  has a chance of at most alpha rests on the test.
+- **Verdicts.** A pair differs just when its corrected p-value is at most alpha, and the better
+  method is the one that the test favors. The grid's lower half mirrors its upper half.
+- **Bars.** A bar never joins two methods that tested as different. Two methods only lack a bar if
+  it would take in two that did. The ends that are worked out for a bar take in its own methods'
+  stems, and are at least 10 pixels from all the others.
+- **Lists.** Any two methods that didn't test as different share a bar or are listed as a tie, and
+  no other pair is. A pair is listed as a reversal just when its later method tested as better.
+- **Settings.** The comparison uses the alpha, shuffles and seed that were read from the command. It
+  only refuses a table if the shuffles are too few to reach each pair's share of alpha.
 
 Only tested:
-- That the SVG shows those results. A script reads pictures back by where things are drawn, and
-  compares them with a model that shares no code with the program.
-- Reading the table, the average ranks, the p-values, the rest of Holm's correction, and that each
-  pair is given its own corrected p-value.
-- That the bars are as long as they can be.
+- That the SVG shows those results. test/read_picture.py reads pictures back by where things are on
+  the page, and compares them with a model that shares no code with the program. It follows each
+  lead to its name, finds each cell by its headings, and reads colors by the picture's own key. It
+  also checks the captions' numbers, that no two bars touch, and that no text is covered or off the
+  page. It estimates the size of text, and doesn't render it.
+- The permutation test: its p-value, and which method it favors. Exact tests have to match the
+  model, and sampled ones have to come within five standard errors. The model's p-values are only
+  worked out for up to 7 methods and 70 queries in a picture, and for 150 queries in a single test.
+- That methods which are alike seldom test as different, over 200 random tables.
+- Reading the command and the table, including which queries are left out.
+- The mean scores, dividing a total of ranks into an average, and the warning about too few queries.
 - That the order of the rows and columns doesn't change the picture.
-- That a failed save leaves the old picture whole.
+- That a failed save leaves the old picture whole, and that `--out` can't overwrite the input.
 
-Indexes and overflow are checked at run time where the compiler doesn't rule them out. Text widths
+Checked at run time, where the compiler doesn't rule them out: indexes, overflow, and what each
+function requires of its arguments. So it isn't proved that the command never panics. Text widths
 are estimated for Helvetica or Arial, so a much wider font may crowd long names.
