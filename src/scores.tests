@@ -68,3 +68,13 @@ test "a damaged row is refused, even if it would be left out" {
   expect parse("query,a,b\nq,inf,1\n") fails Problem.not_a_number(2, "a", "inf")
   expect parse("query,a,b\nq,1e999,1\n") fails Problem.not_a_number(2, "a", "1e999")
 }
+
+test "a quote in a TSV's query doesn't swallow the rows below it" {
+  table = parse("query\ta\tb\n\"new york\t1\t2\nparis\t3\t4\nmonitor 27\"\t5\t6\n")
+  expect table.queries.map(query => query.id) == ["\"new york", "monitor 27\"", "paris"]
+}
+
+test "a TSV may have a phrase query" {
+  table = parse("query\ta\tb\n\"new york\" hotels\t1\t2\n")
+  expect table.queries == [Query { id: "\"new york\" hotels", scores: [1.0, 2.0] }]
+}
