@@ -78,3 +78,43 @@ test "a TSV may have a phrase query" {
   table = parse("query\ta\tb\n\"new york\" hotels\t1\t2\n")
   expect table.queries == [Query { id: "\"new york\" hotels", scores: [1.0, 2.0] }]
 }
+
+// What a query has on one side of its number.
+table Affix | text: Str {
+  nothing   | ""
+  quote     | "\""
+  quotes    | "\"\""
+  phrase    | "\"a b\" c"
+}
+
+// Writes one query on each line, with no care for quotes, as a script's print does.
+fn printed(ids: [(Affix, Affix)], separator: Str) -> Text {
+  var text = ["query", "a", "b"].join(separator) + "\n"
+  for at, (before, after) in ids {
+    text.add("{before.text}q{at}{after.text}{separator}{at}{separator}0\n")
+  }
+
+  text
+}
+
+type Ids = List<(Affix, Affix)> where 1 <= it.size <= 6
+
+test "whatever quotes the queries have, no line's scores are lost" (ids: Ids) {
+  separator = each("\t", ",", ";", "|")
+  table = parse(printed(ids, separator)) catch _ {
+    // Only a TSV may leave its quotes as they are.
+    expect separator != "\t" and ids.any(id => id != (:nothing, :nothing))
+    return
+  }
+
+  expect table.queries.map(query => F64(query.scores[0])).sorted_by(score => score)
+    == List.filled_by(ids.size, at => F64(at))
+}
+
+test "a query that's properly quoted is read as it was meant" {
+  separator = each("\t", ",", ";", "|")
+  id = each("\"new york\" hotels", "27\"", "a{separator}b", "two\nlines")
+  quoted = "\"{id.replace("\"", "\"\"")}\""
+  table = parse("\"query\"{separator}\"a\"{separator}\"b\"\n{quoted}{separator}1{separator}2\n")
+  expect table.methods == ["a", "b"] and table.queries == [Query { id, scores: [1.0, 2.0] }]
+}
