@@ -30,5 +30,8 @@
 - The line covers just the whole ranks around the methods, so it needn't start at 1.
 - A repeated query id or method name, a row of the wrong length and an infinite score are refused.
   A row of blank cells is skipped. Semicolons and bars also work as separators.
+- Cells may be quoted as in CSV. If a TSV's quotes don't fit that, they're all read as plain text,
+  and any other table is refused. A quoted id doesn't fit if it spans lines and has a whole row's
+  worth of separators, since that's what two stray quotes make of the rows between them.
 - `--out` may not name the input file, even through a link or when standard input is redirected
   from it.

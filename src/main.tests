@@ -98,6 +98,10 @@ test "a refused table is told what's wrong with it" with scenarios {
     ("query,a,a\n", `two methods are named "a"`),
     ("query,a,b\nq,1\n", "line 2: expected 3 cells, but found 2"),
     ("query,a,b\nq,1,2\n q ,3,4\n", `line 3: query "q" appears twice`),
+    (
+      "query,a,b\n\"q,1,2\nr\",3,4\n",
+      "line 2: a quote in the query's id isn't closed until a later row",
+    ),
     ("query,a,b\nq,1,\n", "no query has a score for every method"),
   )
 

@@ -36,6 +36,7 @@ pub type Problem =
   | repeated_method(name: Text)
   | wrong_cell_count(line: Int, found: Int, expected: Int)
   | repeated_query(line: Int, id: Text)
+  | stray_quote(line: Int)
   | not_a_number(line: Int, method: Text, cell: Text)
   | no_queries
   | no_complete_queries
@@ -48,6 +49,7 @@ pub fn Problem.message(self) -> Text {
     :wrong_cell_count(line, found, expected) =>
       "line {line}: expected {expected} cells, but found {found}"
     :repeated_query(line, id) => "line {line}: query \"{id}\" appears twice"
+    :stray_quote(line) => "line {line}: a quote in the query's id isn't closed until a later row"
     :not_a_number(line, method, cell) =>
       "line {line}: the score of \"{method}\" isn't a finite number: \"{cell}\""
     :no_queries => "there are no queries"
@@ -55,8 +57,18 @@ pub fn Problem.message(self) -> Text {
   }
 }
 
-pub fn parse(text: Str) -> Table {
-  var reader = csv.reader(text, csv.guess_separator(text))
+pub fn parse(text: Str) -> Table { parse_separated(text, csv.guess_separator(text)) }
+
+// Some programs quote a TSV's cells as they would a CSV's, and others write each quote as it is.
+fn parse_separated(text: Str, separator: csv.Separator) -> Table {
+  parse_rows(text, separator) catch e {
+    if separator != '\t' or e is not (csv.ParseError(_) | Problem(:stray_quote(_))) { fail e }
+    parse_rows(csv.repair(text, separator, csv.Leniency { quotes: :off }), separator)
+  }
+}
+
+fn parse_rows(text: Str, separator: csv.Separator) -> Table {
+  var reader = csv.reader(text, separator)
   if not reader.next() { fail Problem.too_few_methods }
   methods = parse_header(reader.row)
 
@@ -71,6 +83,11 @@ pub fn parse(text: Str) -> Table {
     if row.all(cell => cell.is_blank()) { continue }
     if row.size != methods.size + 1 {
       fail Problem.wrong_cell_count(reader.line, row.size, methods.size + 1)
+    }
+
+    // Two stray quotes would make one id of all the rows from the first to the second.
+    if row[0].has('\n') and row[0].split(separator).count() >= row.size {
+      fail Problem.stray_quote(reader.line)
     }
 
     id = unicode.trim(row[0])
