@@ -118,3 +118,10 @@ test "a query that's properly quoted is read as it was meant" {
   table = parse("\"query\"{separator}\"a\"{separator}\"b\"\n{quoted}{separator}1{separator}2\n")
   expect table.methods == ["a", "b"] and table.queries == [Query { id, scores: [1.0, 2.0] }]
 }
+
+test "a TSV may have commas in its names and ids" {
+  table = parse("query\tBM25,0.9,0.4\tDPR\nparis, france\t1\t2\n")
+  expect table.methods == ["BM25,0.9,0.4", "DPR"]
+  expect table.queries == [Query { id: "paris, france", scores: [1.0, 2.0] }]
+  expect parse("query\tBM25,k1,b\tBM25,k2,b\nq,1\t1\t2\n").methods == ["BM25,k1,b", "BM25,k2,b"]
+}
