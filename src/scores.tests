@@ -1,3 +1,5 @@
+import arrays
+
 test "reads a score for each method on each query, and sorts the queries" {
   table = parse("query,BM25, Dense  v2 \nq2,0.5,1e-3\nq1, -1 ,2\n")
   expect table.methods == ["BM25", "Dense v2"]
@@ -124,4 +126,30 @@ test "a TSV may have commas in its names and ids" {
   expect table.methods == ["BM25,0.9,0.4", "DPR"]
   expect table.queries == [Query { id: "paris, france", scores: [1.0, 2.0] }]
   expect parse("query\tBM25,k1,b\tBM25,k2,b\nq,1\t1\t2\n").methods == ["BM25,k1,b", "BM25,k2,b"]
+}
+
+table Mark  | text: Str {
+  tab       | "\t"
+  comma     | ","
+  semicolon | ";"
+  bar       | "|"
+}
+
+test "names and ids may have any separator but the table's own" (
+  own: Mark,
+  marks: [List<Mark>; 4],
+) {
+  [a, b, first, second] = arrays.map(
+    marks,
+    some_marks => some_marks.filter(mark => mark != own).map(mark => "x{mark.text}y").join(""),
+  )
+  rows: List<List<Text>> = [
+    ["query", "a{a}", "b{b}"],
+    ["p{first}", "1", "2"],
+    ["q{second}", "3", "4"],
+  ]
+  table = parse(rows.map(row => row.join(own.text)).join("\n"))
+  expect table.methods == rows[0][1..].map(name => name.replace("\t", " "))
+  expect table.queries
+    == [Query { id: rows[1][0], scores: [1.0, 2.0] }, Query { id: rows[2][0], scores: [3.0, 4.0] }]
 }
