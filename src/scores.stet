@@ -57,7 +57,20 @@ pub fn Problem.message(self) -> Text {
   }
 }
 
-pub fn parse(text: Str) -> Table { parse_separated(text, csv.guess_separator(text)) }
+const separators: List<csv.Separator> = [',', '\t', ';', '|']
+
+// Names and ids can mislead the guess. Only the table's own separator splits its scores into
+// numbers, so it's safe to try the rest. If none fits, the problem is told as the guess found it.
+pub fn parse(text: Str) -> Table {
+  guess = csv.guess_separator(text)
+  parse_separated(text, guess) catch problem {
+    for other in separators.filter(separator => separator != guess) {
+      return parse_separated(text, other) catch _ { continue }
+    }
+
+    fail problem
+  }
+}
 
 // Some programs quote a TSV's cells as they would a CSV's, and others write each quote as it is.
 fn parse_separated(text: Str, separator: csv.Separator) -> Table {
