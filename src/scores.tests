@@ -153,3 +153,11 @@ test "names and ids may have any separator but the table's own" (
   expect table.queries
     == [Query { id: rows[1][0], scores: [1.0, 2.0] }, Query { id: rows[2][0], scores: [3.0, 4.0] }]
 }
+
+test "a spreadsheet's table may start below its first row" {
+  expect parse(",,\nquery,a,b\nq,1,2\n").methods == ["a", "b"]
+}
+
+test "a score that's only a no-break space is missing" {
+  expect parse("query,a,b\nq1,1,2\nq2,\u{a0},2\n").left_out == ["q2"]
+}
