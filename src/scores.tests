@@ -161,3 +161,13 @@ test "a spreadsheet's table may start below its first row" {
 test "a score that's only a no-break space is missing" {
   expect parse("query,a,b\nq1,1,2\nq2,\u{a0},2\n").left_out == ["q2"]
 }
+
+test "a cell that looks empty is read as an empty one, wherever it is" {
+  blank = each("", " ", "\u{a0}", "\u{3000} ", "\u{200b}", "\u{feff}")
+  var lines: List<Text> = ["query,a,b", "q1,1,2", "q2,{blank},2"]
+  lines.insert(each(0..=3), List.filled(each(1..=4), "{blank}").join(","))
+  table = parse(lines.join("\n"))
+  expect table.methods == ["a", "b"] and table.left_out == ["q2"]
+  expect table.queries == [Query { id: "q1", scores: [1.0, 2.0] }]
+  expect parse("query,a,{blank}\nq,1,2\n") fails Problem.unnamed_method(3)
+}
