@@ -82,18 +82,17 @@ fn parse_separated(text: Str, separator: csv.Separator) -> Table {
 
 fn parse_rows(text: Str, separator: csv.Separator) -> Table {
   var reader = csv.reader(text, separator)
-  if not reader.next() { fail Problem.too_few_methods }
+  if not next_row(edit reader) { fail Problem.too_few_methods }
   methods = parse_header(reader.row)
 
   var queries = List<Query>(), left_out = List<Text>(), seen = Set<Text>()
-  while reader.next() {
+  while next_row(edit reader) {
     invariant every query in queries { seen.has(query.id) }
     invariant every later in 0..queries.size {
       every earlier in 0..later { queries[earlier].id != queries[later].id }
     }
 
     row = reader.row
-    if row.all(cell => cell.is_blank()) { continue }
     if row.size != methods.size + 1 {
       fail Problem.wrong_cell_count(reader.line, row.size, methods.size + 1)
     }
@@ -119,6 +118,15 @@ fn parse_rows(text: Str, separator: csv.Separator) -> Table {
   Table { methods, queries, left_out: left_out.sorted() }
 }
 
+// Skips rows of blank cells, and returns false at the end.
+fn next_row(edit reader: csv.Reader) -> Bool {
+  while reader.next() {
+    if not reader.row.all(cell => cell.is_blank()) { return true }
+  }
+
+  false
+}
+
 fn parse_header(row: [Text]) -> List<Text> {
   claim if succeeds { result.size >= 2 and are_distinct(result) }
 
@@ -127,7 +135,7 @@ fn parse_header(row: [Text]) -> List<Text> {
   for column in 1..row.size {
     // A picture shows any run of spaces as one, so names that differ only there are the same name.
     name = unicode.words(row[column]).join(" ")
-    if name.is_empty() { fail Problem.unnamed_method(column + 1) }
+    if name.is_blank() { fail Problem.unnamed_method(column + 1) }
     if methods.has(name) { fail Problem.repeated_method(name) }
     methods.push(name)
   }
@@ -151,4 +159,6 @@ fn parse_scores(cells: [Text], methods: [Text], line: Int) -> List<Score> {
 
 fn parse_score(cell: Str) -> Score? { Score.of(try cell.to_float()) }
 
-fn is_missing(cell: Str) -> Bool { cell.lower_ascii() is "" | "na" | "n/a" | "nan" }
+fn is_missing(cell: Str) -> Bool {
+  cell.is_blank() or cell.lower_ascii() is "na" | "n/a" | "nan"
+}
