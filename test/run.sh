@@ -32,6 +32,8 @@ expect_exit 2 "$PROGRAM" --out in < in
 expect_text err '--out is the input file'
 expect_exit 2 "$PROGRAM" - --out link < in
 diff kept in
+cat in | expect_exit 2 "$PROGRAM" --out in
+diff kept in
 expect_exit 0 "$PROGRAM" --out again.svg < in
 diff picture.svg again.svg
 
