@@ -37,6 +37,32 @@ diff kept in
 expect_exit 0 "$PROGRAM" --out again.svg < in
 diff picture.svg again.svg
 
+# Each way that the shell has to feed a file in, with each way to name it as the output.
+by_name() { "$PROGRAM" table "$@"; }
+redirected() { "$PROGRAM" "$@" < table; }
+open_for_writing() { "$PROGRAM" "$@" <> table; }
+piped() { cat table | "$PROGRAM" "$@"; }
+after_a_line() { { read -r _; "$PROGRAM" "$@"; } < table; }
+by_tail() { tail -n +2 table | "$PROGRAM" "$@"; }
+
+{ echo; cat in; } > table
+cp table kept
+ln -s table soft
+ln table hard
+for feed in by_name redirected open_for_writing piped after_a_line by_tail; do
+  for output in table "$PWD/table" soft hard; do
+    expect_exit 2 $feed --out "$output"
+    diff kept "$output"
+  done
+
+  # Any other file may be replaced, and a stream is written without being read.
+  expect_exit 0 $feed --out again.svg
+  diff picture.svg again.svg
+  $feed --out /dev/stdout >> again.svg
+  cat picture.svg picture.svg | diff - again.svg
+  $feed --out /dev/stdout | diff picture.svg -
+done
+
 printf 'query,\377,b\nq1,1,2\n' > latin1
 expect_exit 1 "$PROGRAM" latin1
 expect_text err "isn't UTF-8"
