@@ -34,4 +34,4 @@
   and any other table is refused. A quoted id doesn't fit if it spans lines and has a whole row's
   worth of separators, since that's what two stray quotes make of the rows between them.
 - `--out` may not name the input file, even through a link or when standard input is redirected
-  from it.
+  from it. Nor may it name a file that ends with the table that was read, as after `cat` or `tail`.

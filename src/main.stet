@@ -55,6 +55,31 @@ fn refuse_as_output(input: io.Stat?, output: Path?) {
   }
 }
 
+// A pipe doesn't say which file it came from, so that file can only be known by what it holds.
+fn refuse_if_it_holds(output: Path, input: [u8]) {
+  holds_input = ends_with(output, input) catch e {
+    // The scores can't have come from a file that may not be read.
+    if e.reason is :denied { return }
+    fail couldnt_write(e)
+  }
+
+  if holds_input {
+    fail Failure { exit_code: bad_command, message: "--out holds the scores that were read" }
+  }
+}
+
+fn ends_with(file: Path, tail: [u8]) -> Bool {
+  stat = io.stat(file) else return false
+  stat.kind is :file
+    and stat.size >= tail.size
+    and io.open(file).read_exact(stat.size - tail.size, tail.size) is some(end)
+    and end[..] == tail
+}
+
+fn couldnt_write(e: io.Error) -> Failure {
+  Failure { exit_code: output_lost, message: "couldn't write the picture: {e}" }
+}
+
 fn parse_table(input: [u8]) -> scores.Table {
   text = input.utf8() else fail Failure { exit_code: bad_table, message: "the table isn't UTF-8" }
   scores.parse(text) catch e {
@@ -79,7 +104,9 @@ fn run(options: Options) {
     used.alpha == options.alpha and used.shuffles == options.shuffles and used.seed == options.seed
   }
 
-  table = parse_table(read_input(options))
+  input = read_input(options)
+  table = parse_table(input)
+  if options.out?.path() is some(output) { refuse_if_it_holds(output, input) }
   for id in table.left_out {
     Log.line("tiebars: left out query {id}, which lacks a score")
   }
@@ -90,9 +117,7 @@ fn run(options: Options) {
   }
 
   svg = picture.svg(compared, options.title)
-  io.save_or_print(options.out?.path(), add => add(svg)) catch e {
-    fail Failure { exit_code: output_lost, message: "couldn't write the picture: {e}" }
-  }
+  io.save_or_print(options.out?.path(), add => add(svg)) catch e { fail couldnt_write(e) }
 }
 
 fn main() -> u8 {
