@@ -72,3 +72,8 @@ expect_text err 'no such file or folder'
 
 expect_exit 0 "$PROGRAM" --help
 expect_text out usage
+
+# A table that's the wrong way round has a method for each query. It's refused at once.
+for id in query BM25 Dense; do echo "$id,$(seq -s , 300000)"; done > sideways
+expect_exit 2 timeout 20 "$PROGRAM" sideways
+expect_text err 'among 44,999,850,000 pairs of methods'
