@@ -136,6 +136,9 @@ spec fn has_too_few_shuffles(pair_count: Int, settings: Settings) -> Bool {
 pub fn compare(table: Table, settings: Settings) -> Comparison {
   claim fails == has_too_few_shuffles(bars.pairs(table.methods.size).size, settings)
 
+  // A refusal comes before any work that grows with the number of pairs.
+  claim if fails { rank never called and bars.pairs never called }
+
   claim if succeeds {
     result.query_count == table.queries.size and result.standings.size == table.methods.size
   }
