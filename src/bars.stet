@@ -88,12 +88,19 @@ pub fn hidden_ties(
 
 pub fn are_joined(bars: [Bar], a: Int, b: Int) -> Bool { bars.any(bar => bar.joins(a, b)) }
 
+pub fn pair_count(count: Size) -> Size {
+  claim result == pairs(count).size
+
+  count * (count - 1) / 2
+}
+
 // Returns each pair of places once, with the better place first.
 pub fn pairs(count: Size) -> List<(Int, Int)> {
   claim every a in 0..count {
     every b in a + 1..count { result.has((a, b)) }
   }
 
+  claim 2 * result.size == count * (count - 1)
   claim every pair in result { 0 <= pair.0 < pair.1 < count }
   claim every later in 0..result.size {
     every earlier in 0..later { result[earlier] != result[later] }
@@ -102,6 +109,7 @@ pub fn pairs(count: Size) -> List<(Int, Int)> {
   var found = List<(Int, Int)>()
   for first in 0..count {
     invariant every pair in found { pair.0 < first }
+    invariant 2 * found.size == first * (2 * count - first - 1)
 
     for second in first + 1..count { found.push((first, second)) }
   }

@@ -1,4 +1,5 @@
 // The picture's sentences: how it was made, and what the number line can't say.
+import ./bars
 import ./comparison { Comparison }
 
 pub fn summary(comparison: Comparison) -> Text {
@@ -36,8 +37,7 @@ pub const grid_key = "Queries that the row's method won–tied–lost against th
 
 pub fn procedure(comparison: Comparison) -> Text {
   settings = comparison.settings
-  count = comparison.standings.size
-  pairs = (count * (count - 1) / 2).with_noun("pair", "pairs")
+  pairs = bars.pair_count(comparison.standings.size).with_noun("pair", "pairs")
   "Two-sided paired permutation tests on the scores, with up to {settings.shuffles.with_commas()} "
     + "shuffles and seed {settings.seed}. P-values have Holm's correction for {pairs}, and a pair "
     + "differs if p ≤ {settings.alpha.text().without_trailing_zeros()}."

@@ -178,6 +178,7 @@ pub fn compare(table: Table, settings: Settings) -> Comparison {
     }
   }
 
+  check_shuffles(bars.pair_count(table.methods.size), settings)
   standings = rank(table)
   count = standings.size
   p_values = test_pairs(table, standings, settings)
@@ -214,7 +215,6 @@ fn rank(table: Table) -> List<Standing> {
 // Returns the corrected p-value of each pair of places, in the order of `bars.pairs`.
 fn test_pairs(table: Table, standings: [Standing], settings: Settings) -> List<Probability> {
   pairs = bars.pairs(standings.size)
-  check_shuffles(pairs.size, settings)
 
   // Every pair starts from the same seed, so that other methods don't change its draws. Holm's
   // correction holds however the tests depend on each other.

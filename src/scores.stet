@@ -131,12 +131,15 @@ fn parse_header(row: [Text]) -> List<Text> {
   claim if succeeds { result.size >= 2 and are_distinct(result) }
 
   if row.size < 3 { fail Problem.too_few_methods }
-  var methods = List<Text>()
+  var methods = List<Text>(), seen = Set<Text>()
   for column in 1..row.size {
+    invariant every method in methods { seen.has(method) }
+
     // A picture shows any run of spaces as one, so names that differ only there are the same name.
     name = unicode.words(row[column]).join(" ")
     if name.is_blank() { fail Problem.unnamed_method(column + 1) }
-    if methods.has(name) { fail Problem.repeated_method(name) }
+    if seen.has(name) { fail Problem.repeated_method(name) }
+    seen.add(name)
     methods.push(name)
   }
 
