@@ -55,3 +55,8 @@ test "the grid has each pair's record and verdict, from both sides" {
 test "methods that all tie hang from the middle of the line" {
   expect drawn("query,a,b,c\nq,1,1,1\n").count("<circle cx='360' cy='46'") == 3
 }
+
+test "the better of two methods with the same average rank is listed, whatever its name" {
+  expect drawn(samples.same_rank()).contains(">b &gt; a<")
+  expect drawn(samples.same_rank().replace("query,a,b", "query,z,b")).contains(">b &gt; z<")
+}
