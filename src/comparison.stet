@@ -340,10 +340,12 @@ pub fn Comparison.average_rank(self, place: Size) -> F64 {
 
 // Returns the pairs whose test favors the method in the later place.
 pub fn Comparison.reversals(self) -> List<(Int, Int)> {
-  claim every (a, b) in result { 0 <= a < b < @grid.size and @grid[b][a].verdict is :better }
-  claim every b in 0..@grid.size {
-    every a in 0..b {
-      if @grid[b][a].verdict is :better { result.has((a, b)) }
+  claim every (a, b) in result { 0 <= a < @grid.size and 0 <= b < @grid.size }
+  claim every a in 0..@grid.size {
+    every b in 0..@grid.size {
+      result.has((a, b))
+        == (@grid[b][a].verdict is :better
+          and @standings[b].doubled_rank_total >= @standings[a].doubled_rank_total)
     }
   }
 

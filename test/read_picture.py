@@ -207,7 +207,7 @@ def read_list(page, heading):
     return []
 
 
-def check_bars(page, stems, verdicts):
+def check_bars(page, stems, ranks, verdicts):
     pairs = list(combinations(stems, 2))
     ties = {pair for pair in pairs if verdicts[pair] == "tie"}
     bars = page.all("rect", "bar")
@@ -236,7 +236,8 @@ def check_bars(page, stems, verdicts):
 
     listed, reversals = read_list(page, TIES), read_list(page, REVERSALS)
     assert listed == sorted(f"{a} ≈ {b}" for a, b in ties - joined)
-    assert reversals == sorted(f"{b} > {a}" for a, b in pairs if verdicts[a, b] == "worse")
+    assert reversals == sorted(f"{a} > {b}" for (a, b), verdict in verdicts.items()
+                               if verdict == "better" and ranks[a] >= ranks[b])
     seen.update({"bars": len(joined), "hidden ties": len(listed), "reversals": len(reversals)})
 
 
@@ -274,7 +275,8 @@ def check(columns, *options, alpha="0.05", seed=1, has_p_model=True):
     check_captions(page, scores, len(rows) - len(complete), alpha, seed)
     stems = check_line(page, scores)
     p_ranges = corrected_p_ranges(scores) if has_p_model else None
-    check_bars(page, stems, check_grid(page, scores, list(stems), alpha, p_ranges))
+    verdicts = check_grid(page, scores, list(stems), alpha, p_ranges)
+    check_bars(page, stems, average_ranks(scores), verdicts)
 
 
 def random_columns(rng, methods, queries):
@@ -306,6 +308,10 @@ for _ in range(5):
     check(random_columns(rng, 12, 500), has_p_model=False)
 check(random_columns(rng, 12, 10_000), has_p_model=False)
 check(random_columns(rng, 60, 200), has_p_model=False)
+
+# Two methods that differ and have the same average rank, with either name first.
+for name in "az":
+    check({name: [6] * 15 + [1] * 15, "m": [5] * 15 + [9] * 15})
 
 # Names and a title that are very wide, or that XML can't hold as they are.
 for name in ["W" * 200, "検索" * 40, "</text>]]>'", "مرحبا"]:
