@@ -3,8 +3,8 @@
 ## Open questions about the spec
 - **Are the tests on scores or on ranks?** The spec doesn't say. They're on the differences between
   two methods' scores, as is usual in search evaluation, so a pair's uncorrected p-value doesn't
-  depend on which other methods were entered. A test can then favor the method with the worse
-  average rank, and the picture lists each pair where that happens.
+  depend on which other methods were entered. A test can then favor a method whose average
+  rank is worse, or the same, and the picture lists each pair where that happens.
 - **What if a method has no score for a query?** That query is left out for every method, and the
   picture says how many were. A method that fails on hard queries gains by this, so give it a 0
   there if that's what is meant.

@@ -61,7 +61,8 @@ from. For every table and every setting:
   it would take in two that did. The ends that are worked out for a bar take in its own methods'
   stems, and are at least 10 pixels from all the others.
 - **Lists.** Any two methods that didn't test as different share a bar or are listed as a tie, and
-  no other pair is. A pair is listed as a reversal just when its later method tested as better.
+  no other pair is. A pair is listed as a reversal just when one method tested as better, and isn't
+  ahead of the other on average rank.
 - **Settings.** The comparison uses the alpha, shuffles and seed that were read from the command. It
   only refuses a table if the shuffles are too few to reach each pair's share of alpha.
 

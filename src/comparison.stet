@@ -338,18 +338,35 @@ pub fn Comparison.average_rank(self, place: Size) -> F64 {
   F64(@standings[place].doubled_rank_total) / F64(2 * @query_count)
 }
 
-// Returns the pairs whose test favors the method in the later place.
+// Returns each pair whose second method tested as better, though it isn't ahead on average rank.
 pub fn Comparison.reversals(self) -> List<(Int, Int)> {
-  claim every (a, b) in result { 0 <= a < @grid.size and 0 <= b < @grid.size }
+  claim every (a, b) in result {
+    0 <= a < @grid.size and 0 <= b < @grid.size and is_reversal(self, a, b)
+  }
+
   claim every a in 0..@grid.size {
     every b in 0..@grid.size {
-      result.has((a, b))
-        == (@grid[b][a].verdict is :better
-          and @standings[b].doubled_rank_total >= @standings[a].doubled_rank_total)
+      if is_reversal(self, a, b) { result.has((a, b)) }
     }
   }
 
-  bars.pairs(@standings.size).filter(((a, b)) => @grid[a][b].verdict is :worse)
+  var found = List<(Int, Int)>()
+  for a, beaten in @standings {
+    for b, better in @standings {
+      if @grid[b][a].verdict is :better and better.doubled_rank_total >= beaten.doubled_rank_total {
+        found.push((a, b))
+      }
+    }
+  }
+
+  found
+}
+
+spec fn is_reversal(comparison: Comparison, a: Int, b: Int) -> Bool {
+  require 0 <= a < comparison.grid.size, 0 <= b < comparison.grid.size
+
+  comparison.grid[a][b].verdict is :worse
+    and comparison.standings[a].doubled_rank_total <= comparison.standings[b].doubled_rank_total
 }
 
 // True if even a method that won every query wouldn't test as different from the others.
