@@ -1,0 +1,65 @@
+#!/usr/bin/env python3
+"""Has Chromium lay out the built program's pictures, to check what only real text can show."""
+import html
+import json
+import os
+import re
+import shutil
+import subprocess
+import sys
+
+# For each picture, this gives its texts, with how far they stick out and where each character is.
+MEASURE = """
+document.body.textContent = JSON.stringify([...document.querySelectorAll("svg")].map(svg => {
+  const page = svg.getBoundingClientRect();
+  return [...svg.querySelectorAll("text")].map(text => {
+    const box = text.getBoundingClientRect(), is_listed = text.matches(".reversal, .hidden-tie");
+    return {
+      text: text.textContent,
+      overflow: Math.max(page.left - box.left, box.right - page.right, page.top - box.top),
+      xs: is_listed ? [...text.textContent].map((_, at) => text.getExtentOfChar(at).x) : null,
+    };
+  });
+}));
+"""
+
+
+def skip(reason):
+    with open(os.environ["SKIP_FILE"], "w") as file:
+        file.write(reason)
+    sys.exit(0)
+
+
+def run_page(body, script):
+    with open("page.html", "w", encoding="utf-8") as file:
+        file.write(f"<meta charset='utf-8'><body>{body}<script>{script}</script>")
+    command = ["chromium", "--headless", "--no-sandbox", "--user-data-dir=profile", "--dump-dom"]
+    run = subprocess.run([*command, "page.html"], capture_output=True, check=True, timeout=120)
+    return json.loads(html.unescape(re.search(r"<body>(.*)</body>", run.stdout.decode(), re.S)[1]))
+
+
+def draw(names, groups, *options):
+    """Each group is a number of queries, and the scores that they all have."""
+    rows = [scores for count, scores in groups for _ in range(count)]
+    table = "\n".join(["query," + ",".join(names), *(f"{at},{row}" for at, row in enumerate(rows))])
+    return subprocess.run([os.environ["PROGRAM"], *options], input=table.encode(),
+                          capture_output=True, check=True).stdout.decode()
+
+
+def reversal(first, second):
+    return draw([second, first], [(20, "0.51,0.5"), (15, "0.1,0.9")])
+
+
+def check_lists(pictures):
+    """Each picture lists one pair. All of its first name is left of the sign, and the rest right."""
+    for texts in run_page("".join(pictures), MEASURE):
+        [item] = [text for text in texts if text["xs"]]
+        sign = re.search("[>≈]", item["text"]).start()
+        for at, (char, x) in enumerate(zip(item["text"], item["xs"])):
+            assert not char.isalnum() or (at < sign) == (x < item["xs"][sign]), item
+
+
+if not shutil.which("chromium"):
+    skip("there's no chromium")
+
+check_lists([reversal("BM25 שלום", "مرحبا v2")])
