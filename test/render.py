@@ -7,6 +7,7 @@ import re
 import shutil
 import subprocess
 import sys
+from itertools import permutations
 
 # For each picture, this gives its texts, with how far they stick out and where each character is.
 MEASURE = """
@@ -50,6 +51,10 @@ def reversal(first, second):
     return draw([second, first], [(20, "0.51,0.5"), (15, "0.1,0.9")])
 
 
+def hidden_tie(first, second):
+    return draw([first, "other", second], [(9, "0.51,0.5,0.4"), (3, "0.51,0.5,0.8")])
+
+
 def check_lists(pictures):
     """Each picture lists one pair. All of its first name is left of the sign, and the rest right."""
     for texts in run_page("".join(pictures), MEASURE):
@@ -63,3 +68,7 @@ if not shutil.which("chromium"):
     skip("there's no chromium")
 
 check_lists([reversal("BM25 שלום", "مرحبا v2")])
+
+# Names that begin and end with each direction of text, with digits, or with a stray direction mark.
+NAMES = ["BM25", "שלום", "مرحبا", "v2 טוב", "טוב v2", "25 טוב", "(טוב) 3", "a\u202e", "b\u2067"]
+check_lists([listing(*pair) for pair in permutations(NAMES, 2) for listing in (reversal, hidden_tie)])
