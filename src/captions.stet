@@ -23,14 +23,18 @@ pub fn warnings(comparison: Comparison) -> List<Text> {
 }
 
 pub fn hidden_ties(comparison: Comparison) -> List<Text> {
-  comparison.hidden_ties.map(
-    ((a, b)) => "{comparison.standings[a].name} ≈ {comparison.standings[b].name}"
-  )
+  comparison.hidden_ties.map(((a, b)) => "{name(comparison, a)} ≈ {name(comparison, b)}")
 }
 
 pub fn reversals(comparison: Comparison) -> List<Text> {
-  comparison.reversals()
-    .map(((a, b)) => "{comparison.standings[b].name} > {comparison.standings[a].name}")
+  comparison.reversals().map(((a, b)) => "{name(comparison, b)} > {name(comparison, a)}")
+}
+
+// A name that may have right-to-left text goes between Unicode's isolate marks, or it could change
+// places with the text around it.
+fn name(comparison: Comparison, place: Int) -> Text {
+  text = comparison.standings[place].name
+  if text.bytes.is_ascii() { text } else { "\u{2066}{text}\u{2069}" }
 }
 
 pub const grid_key = "Queries that the row's method won–tied–lost against the column's. It tested as better (▲ blue), as worse (▼ orange), or wasn't shown to differ (gray)."
