@@ -64,6 +64,20 @@ def check_lists(pictures):
             assert not char.isalnum() or (at < sign) == (x < item["xs"][sign]), item
 
 
+def check_on_page(pictures):
+    cut_off = {text["text"][:3] for texts in run_page("".join(pictures), MEASURE)
+               for text in texts if text["overflow"] > 0}
+    assert not cut_off, sorted(cut_off)
+
+
+def has_arial():
+    """In Arial Bold, and in fonts that stand in for it, an O is 778 thousandths of the size."""
+    return run_page("", """
+        const context = document.createElement("canvas").getContext("2d");
+        context.font = "bold 1000px Helvetica, Arial, sans-serif";
+        document.body.textContent = Math.round(context.measureText("O").width) == 778;""")
+
+
 if not shutil.which("chromium"):
     skip("there's no chromium")
 
@@ -72,3 +86,8 @@ check_lists([reversal("BM25 שלום", "مرحبا v2")])
 # Names that begin and end with each direction of text, with digits, or with a stray direction mark.
 NAMES = ["BM25", "שלום", "مرحبا", "v2 טוב", "טוב v2", "25 טוב", "(טוב) 3", "a\u202e", "b\u2067"]
 check_lists([listing(*pair) for pair in permutations(NAMES, 2) for listing in (reversal, hidden_tie)])
+
+if not has_arial():
+    skip("there's no font with Arial's widths, so only the lists were checked")
+
+check_on_page([hidden_tie("Ш" * 40, "—" * 30)])
