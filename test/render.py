@@ -91,3 +91,8 @@ if not has_arial():
     skip("there's no font with Arial's widths, so only the lists were checked")
 
 check_on_page([hidden_tie("Ш" * 40, "—" * 30)])
+
+# Every character of Arial's Latin, Greek and Cyrillic, and its common signs, in a very long title.
+RANGES = ["!~", "¡ſ", "Άώ", "Ѐџ", "–…", "‰‰", "€€", "™™", "←↕", "≈≈", "≤≥"]
+CHARS = [chr(code) for first, last in RANGES for code in range(ord(first), ord(last) + 1)]
+check_on_page([draw("ab", [(1, "1,2")], "--title=" + char * 200) for char in CHARS if char.isprintable()])
