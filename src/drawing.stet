@@ -19,6 +19,9 @@ fn percent_of_font_size(c: Char) -> Int {
     ' ' | 'i' | 'j' | 'l' | 'I' | '.' | ',' | '/' => 28
     'f' | 'r' | 't' | '-' | '(' | ')' | ':' => 39
     'm' | 'w' | 'M' | 'W' | '@' | '%' => 100
+    'Æ' | 'Œ' | 'œ' | 'Ŵ' | 'Ύ' | 'Љ' | 'љ' | 'Њ' | 'Ш' | 'Щ' | 'Ы' | 'Ю' => 110
+    '—' | '―' | '…' | '‰' | '™' | '←' | '→' | '↔' => 100
+    'G' | 'O' | 'Q' => 78
     'A'..='Z' | '&' => 76
     '0'..='9' | 'a' | 'c' | 'e' | 's' | '–' => 56
     ' '..='~' => 61
