@@ -60,6 +60,7 @@ pub type Comparison {
     }
   }
   // Any tie that the bars don't show is listed, and nothing else is.
+  claim every (a, b) in @hidden_ties { 0 <= a < b < @grid.size }
   claim every a in 0..@grid.size {
     every b in a + 1..@grid.size {
       @hidden_ties.has((a, b))
