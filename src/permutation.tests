@@ -41,7 +41,7 @@ test "exact p-values take more than one batch" {
 }
 
 test "random shuffles come within four standard errors of the exact p-value" {
-  queries = many_queries(each(30, 70, 150))
+  queries = many_queries(each(30, 70, 150, 500))
   exact = model_p_value(queries)
   error = (exact * (1.0 - exact) / 20_000.0).sqrt()
   expect (as_float(p_value(as_scores(queries), 20_000, 1)) - exact).abs() <= 4.0 * error
