@@ -8,6 +8,18 @@
 - **What if a method has no score for a query?** That query is left out for every method, and the
   picture says how many were. A method that fails on hard queries gains by this, so give it a 0
   there if that's what is meant.
+- **Should a row of averages be refused?** trec_eval ends with one named `all`, and a spreadsheet's
+  may have a blank id. Today it counts as one more query, which can tip a close test. Refusing those
+  ids would catch it, but "all" can be a real query.
+- **Should a table that seems to lack its header or its ids be refused?** Today the first row and
+  column are always taken as those, so such a table loses a query or a method with no warning.
+  Guessing would refuse methods that are named by numbers, as in a sweep of one parameter.
+- **Are names or ids that only look alike the same?** Today they're compared exactly, apart from
+  spaces, so "café" with its accent typed in two ways is two methods, or two queries. They could be
+  refused as repeats.
+- **May `--out` replace a file that isn't a picture?** Today it may, unless it's seen to be the
+  input. So `grep -v all in.csv | tiebars --out in.csv` loses the scores. Replacing only SVG files
+  would stop that.
 
 ## Rules that must always hold
 1. A bar never joins two methods that tested as different, even when they have the same average rank.
@@ -35,3 +47,4 @@
   worth of separators, since that's what two stray quotes make of the rows between them.
 - `--out` may not name the input file, even through a link or when standard input is redirected
   from it. Nor may it name a file that ends with the table that was read, as after `cat` or `tail`.
+- If the reader of the picture goes away, as after `| head`, the command ends quietly with 141.

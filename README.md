@@ -72,15 +72,19 @@ Only tested:
   lead to its name, finds each cell by its headings, and reads colors by the picture's own key. It
   also checks the captions' numbers, that no two bars touch, and that no text is covered or off the
   page. It estimates the size of text, and doesn't render it.
+- That real text fits the page, and that a listed pair's names stay on their own sides of the sign.
+  test/render.py lays pictures out in Chromium, and is skipped if that's missing.
 - The permutation test: its p-value, and which method it favors. Exact tests have to match the
   model, and sampled ones have to come within five standard errors. The model's p-values are only
-  worked out for up to 7 methods and 70 queries in a picture, and for 150 queries in a single test.
+  worked out for up to 7 methods and 70 queries in a picture, and for 500 queries in a single test.
 - That methods which are alike seldom test as different, over 200 random tables.
 - Reading the command and the table, including which queries are left out.
 - The mean scores, dividing a total of ranks into an average, and the warning about too few queries.
 - That the order of the rows and columns doesn't change the picture.
-- That a failed save leaves the old picture whole, and that `--out` can't overwrite the input.
+- That a failed save leaves the old picture whole, and that `--out` can't overwrite the input. The
+  exception is a table that was changed on its way through a pipe, as by `grep` or `sort`.
 
 Checked at run time, where the compiler doesn't rule them out: indexes, overflow, and what each
 function requires of its arguments. So it isn't proved that the command never panics. Text widths
-are estimated for Helvetica or Arial, so a much wider font may crowd long names.
+are estimated for Helvetica or Arial, and checked for Latin, Greek and Cyrillic, so a much wider
+font or script may crowd long names.
