@@ -1,5 +1,3 @@
-import arrays
-
 test "reads a score for each method on each query, and sorts the queries" {
   table = parse("query,BM25, Dense  v2 \nq2,0.5,1e-3\nq1, -1 ,2\n")
   expect table.methods == ["BM25", "Dense v2"]
@@ -139,14 +137,12 @@ test "names and ids may have any separator but the table's own" (
   own: Mark,
   marks: [List<Mark>; 4],
 ) {
-  [a, b, first, second] = arrays.map(
-    marks,
-    some_marks => some_marks.filter(mark => mark != own).map(mark => "x{mark.text}y").join(""),
-  )
+  texts =
+    marks.map(group => group.filter(mark => mark != own).map(mark => "x{mark.text}y").join(""))
   rows: List<List<Text>> = [
-    ["query", "a{a}", "b{b}"],
-    ["p{first}", "1", "2"],
-    ["q{second}", "3", "4"],
+    ["query", "a{texts[0]}", "b{texts[1]}"],
+    ["p{texts[2]}", "1", "2"],
+    ["q{texts[3]}", "3", "4"],
   ]
   table = parse(rows.map(row => row.join(own.text)).join("\n"))
   expect table.methods == rows[0][1..].map(name => name.replace("\t", " "))
