@@ -1,7 +1,7 @@
 // These tests run the real main on a simulated machine.
 import random
 import server/scenarios {
-  CommandResult, check_all_or_nothing, read_file, run_command, start_command,
+  CommandResult, check_all_or_nothing, read_file, run_command, start_command, write_file,
 }
 import ./samples
 
@@ -173,5 +173,20 @@ test "the order of rows and columns doesn't change the picture" (seed: Int) with
     picture = run_command("--shuffles 500 --seed={seed}", input: first)
     expect picture.exit_code == 0
     expect run_command("--shuffles 500 --seed={seed}", input: second) == picture
+  })
+}
+
+const five_wins = "query,a,b\nq1,0.5,0.4\nq2,0.5,0.4\nq3,0.5,0.4\nq4,0.5,0.4\nq5,0.5,0.4\n"
+
+test "a last row of averages doesn't make a difference" with scenarios {
+  with_tool(() => {
+    write_file("in.csv", five_wins + "all,0.5,0.4\n")
+    result = run_command("in.csv --out p.svg")
+    picture = read_file("p.svg") else panic("no picture was saved")
+    expect picture.contains("the same 5 queries.") and picture.contains(">p = 0.063<")
+    expect picture.count("class='bar'") == 1
+    expect result == CommandResult {
+      stderr: "tiebars: left out line 7 (\"all\"), which looks like a row of averages\n",
+    }
   })
 }
