@@ -190,3 +190,68 @@ test "a last row of averages doesn't make a difference" with scenarios {
     }
   })
 }
+
+table AveragesId | text: Str {
+  nothing        | ""
+  zero_width     | "\u{200b}"
+  all            | "all"
+  mean           | "mean"
+  amean          | "amean"
+  average        | "average"
+  avg            | "avg"
+}
+
+table Padding | text: Str {
+  nothing     | ""
+  spaces      | "  "
+  no_break    | "\u{a0}"
+}
+
+type Cells = [u8?; 2]
+type Queries = List<Cells> where it.size <= 8
+
+// `place` says how far down the table the row goes.
+data Averages { id: AveragesId, capitals: [Bool; 7], padding: Padding, cells: Cells, place: u8 }
+
+fn Averages.spelled(self) -> Text {
+  var spelled = ""
+  for at, c in @id.text.char_list() {
+    spelled.add(if @capitals[at] { "{c}".upper_ascii() } else { "{c}" })
+  }
+
+  spelled
+}
+
+fn row_text(id: Str, cells: Cells, separator: Str) -> Text {
+  scores = cells.map(cell => if cell is some(score) { "{score}" } else { "NA" })
+  "{id}{separator}{scores.join(separator)}"
+}
+
+test "adding rows of averages never changes the picture, and each is named" (
+  queries: Queries,
+  added: [Averages; 2],
+  is_tsv: Bool,
+) with scenarios {
+  separator = if is_tsv { "\t" } else { "," }
+  var lines: List<Text> = ["query{separator}a{separator}b", row_text("q", [1, 2], separator)]
+  for at, cells in queries { lines.push(row_text("q{at}", cells, separator)) }
+  plain = lines.join("\n")
+
+  // An id can't be repeated, and each row goes below the one before, whose line then stays put.
+  rows = added.first_items(if added[0].spelled() == added[1].spelled() { 1 } else { 2 })
+  var notes = "", line = 1
+  for row in rows {
+    line += 1 + Int(row.place) % (lines.size - line + 1)
+    padded = "{row.padding.text}{row.spelled()}{row.padding.text}"
+    lines.insert(line - 1, row_text(padded, row.cells, separator))
+    shown = system.unquoted_line(row.spelled())
+    notes.add("tiebars: left out line {line} (\"{shown}\"), which looks like a row of averages\n")
+  }
+
+  with_tool(() => {
+    without = run_command("", input: plain)
+    result = run_command("", input: lines.join("\n"))
+    expect result.exit_code == 0 and result.stdout == without.stdout
+    expect result.stderr == notes + without.stderr
+  })
+}

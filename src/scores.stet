@@ -17,6 +17,9 @@ pub type Table {
   claim @methods.size >= 2 and @queries.size >= 1
   // Every method has a score on every query.
   claim every query in @queries { query.scores.size == @methods.size }
+  // A row of averages is never a query, not even one that lacks a score.
+  claim every query in @queries { not is_id_of_averages(query.id) }
+  claim every id in @left_out { not is_id_of_averages(id) }
   // A name stands for one method.
   claim are_distinct(@methods)
   // No query counts twice, and the order of the queries is fixed by their ids.
@@ -28,6 +31,10 @@ spec fn are_distinct(names: [Text]) -> Bool {
   every later in 0..names.size {
     every earlier in 0..later { names[earlier] != names[later] }
   }
+}
+
+fn is_id_of_averages(id: Str) -> Bool {
+  id.is_blank() or id.lower_ascii() is "all" | "mean" | "amean" | "average" | "avg"
 }
 
 pub type Problem =
