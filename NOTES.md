@@ -8,9 +8,8 @@
 - **What if a method has no score for a query?** That query is left out for every method, and the
   picture says how many were. A method that fails on hard queries gains by this, so give it a 0
   there if that's what is meant.
-- **Should a row of averages be refused?** trec_eval ends with one named `all`, and a spreadsheet's
-  may have a blank id. Today it counts as one more query, which can tip a close test. Refusing those
-  ids would catch it, but "all" can be a real query.
+- **May two rows of averages have the same id?** Each is "checked as any other row is", so a second
+  `all`, or a second blank id, is refused as a repeat. It may mean that two tables were run together.
 - **Should a table that seems to lack its header or its ids be refused?** Today the first row and
   column are always taken as those, so such a table loses a query or a method with no warning.
   Guessing would refuse methods that are named by numbers, as in a sweep of one parameter.
@@ -29,6 +28,7 @@
 5. Making many comparisons doesn't crown a method by luck: a pair is only called different after
    the correction for all the pairs.
 6. The same scores and seed give the same picture, whatever the order of the rows and columns.
+7. Adding a row of averages to a table never changes its picture.
 
 ## Other rules
 - Too few `--shuffles` for any pair to test as different are refused, with the number that's needed.
@@ -41,7 +41,9 @@
 - Methods with the same average rank are placed in the order of their names.
 - The line covers just the whole ranks around the methods, so it needn't start at 1.
 - A repeated query id or method name, a row of the wrong length and an infinite score are refused.
-  A row of blank cells is skipped. Semicolons and bars also work as separators.
+  A row of blank cells is skipped in silence. Semicolons and bars also work as separators.
+- A row of averages may be anywhere below the header, and may lack a score. It's checked as any
+  other row is, so a damaged one has the table refused. A table of only such rows has no queries.
 - Cells may be quoted as in CSV. If a TSV's quotes don't fit that, they're all read as plain text,
   and any other table is refused. A quoted id doesn't fit if it spans lines and has a whole row's
   worth of separators, since that's what two stray quotes make of the rows between them.

@@ -19,7 +19,11 @@ column is always the query's id. Higher scores are better.
     q2,0.30,0.30,0.47
 
 If a score is blank, NA, N/A or NaN, that query is left out for every method, and is named on
-standard error. Every other row counts as a query, so remove any row of averages first.
+standard error.
+
+A row of averages is left out too, and is named on standard error but not in the picture. It's any
+row whose id is blank, or is `all`, `mean`, `amean`, `average` or `avg` in any capitals. So a real
+query with such an id needs another, and any other row of totals must be removed.
 
 | Option | Default | Meaning |
 |-|-|-|
@@ -45,7 +49,8 @@ and about 20 seconds on 200,000.
 The proofs start from the table as it was read, and stop at the results that the picture is drawn
 from. For every table and every setting:
 - **Queries.** Each one that's kept has as many scores as there are methods. No query's id or
-  method's name appears twice.
+  method's name appears twice. A row whose id marks it as averages is neither kept nor counted as
+  lacking a score. Which ids do so is only tested.
 - **Ranks.** Each method is placed once, under its own name, with its total of ranks over all those
   queries. They're in order of that total, and so of average rank, and then of name.
 - **Records.** Each cell counts the queries that its row's method won, tied and lost against its
@@ -80,7 +85,7 @@ Only tested:
 - That methods which are alike seldom test as different, over 200 random tables.
 - Reading the command and the table, including which queries are left out.
 - The mean scores, dividing a total of ranks into an average, and the warning about too few queries.
-- That the order of the rows and columns doesn't change the picture.
+- That neither the order of the rows and columns nor a row of averages changes the picture.
 - That a failed save leaves the old picture whole, and that `--out` can't overwrite the input. The
   exception is a table that was changed on its way through a pipe, as by `grep` or `sort`.
 

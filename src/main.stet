@@ -92,6 +92,17 @@ fn parse_table(input: [u8]) -> scores.Table {
   }
 }
 
+fn report_left_out(table: scores.Table) {
+  for row in table.averages_rows {
+    id = system.unquoted_line(row.id)
+    Log.line("tiebars: left out line {row.line} (\"{id}\"), which looks like a row of averages")
+  }
+
+  for id in table.left_out {
+    Log.line("tiebars: left out query {id}, which lacks a score")
+  }
+}
+
 fn advice(shortage: TooFewShuffles) -> Text {
   pairs = shortage.pair_count.with_noun("pair", "pairs")
   needed = shortage.needed else return "--alpha is too small to share among {pairs} of methods"
@@ -107,9 +118,7 @@ fn run(options: Options) {
   input = read_input(options)
   table = parse_table(input)
   if options.out?.path() is some(output) { refuse_if_it_holds(output, input) }
-  for id in table.left_out {
-    Log.line("tiebars: left out query {id}, which lacks a score")
-  }
+  report_left_out(table)
 
   settings = Settings { alpha: options.alpha, shuffles: options.shuffles, seed: options.seed }
   compared = comparison.compare(table, settings) catch shortage {

@@ -92,7 +92,7 @@ test "a bad table exits with 1, and leaves the old picture" with scenarios {
 }
 
 test "a refused table is told what's wrong with it" with scenarios {
-  (table, message): (Str, Str) = each(
+  (table, message): (Text, Str) = each(
     ("query,a\n", "the first row must name the query column, and then at least two methods"),
     ("query,a,,c\n", "column 3 has no method's name"),
     ("query,a,a\n", `two methods are named "a"`),
@@ -103,6 +103,12 @@ test "a refused table is told what's wrong with it" with scenarios {
       "line 2: a quote in the query's id isn't closed until a later row",
     ),
     ("query,a,b\nq,1,\n", "no query has a score for every method"),
+    ("query,a,b\nq,1,\nall,1,2\n", "no query has a score for every method"),
+    (
+      "query,a,b\n Mean ,0.5,0.4\nAVG,0.5,0.4\n,0.5,0.4\namean,0.5,NA\naverage,0.5,0.4\n",
+      "there are no queries",
+    ),
+    (five_wins + "all,0.5,high\n", `line 7: the score of "b" isn't a finite number: "high"`),
   )
 
   with_tool(() => { expect run_command("", input: table) == refused(1, message) })

@@ -7,12 +7,16 @@ pub type Score = F64 where it.is_finite()
 // A query's scores are in the order of its table's methods.
 pub data Query { id: Text, scores: List<Score> }
 
+pub data AveragesRow { line: Int, id: Text }
+
 pub type Table {
   pub readonly methods: List<Text>,
   // These are sorted by id, so that the order of the file's rows changes no result.
   pub readonly queries: List<Query>,
   // The ids of the queries that some method has no score for.
   pub readonly left_out: List<Text>,
+  // These are in the file's order.
+  pub readonly averages_rows: List<AveragesRow>,
 }
   claim @methods.size >= 2 and @queries.size >= 1
   // Every method has a score on every query.
@@ -93,6 +97,7 @@ fn parse_rows(text: Str, separator: csv.Separator) -> Table {
   methods = parse_header(reader.row)
 
   var queries = List<Query>(), left_out = List<Text>(), seen = Set<Text>()
+  var averages_rows = List<AveragesRow>()
   while next_row(edit reader) {
     invariant every query in queries { seen.has(query.id) }
     invariant every later in 0..queries.size {
@@ -114,7 +119,13 @@ fn parse_rows(text: Str, separator: csv.Separator) -> Table {
     seen.add(id)
 
     scores = parse_scores(row[1..], methods, reader.line)
-    if scores.size == methods.size { queries.push(Query { id, scores }) } else { left_out.push(id) }
+    if is_id_of_averages(id) {
+      averages_rows.push(AveragesRow { line: reader.line, id })
+    } else if scores.size == methods.size {
+      queries.push(Query { id, scores })
+    } else {
+      left_out.push(id)
+    }
   }
 
   if queries.is_empty() {
@@ -122,7 +133,7 @@ fn parse_rows(text: Str, separator: csv.Separator) -> Table {
   }
 
   queries.sort_by(query => query.id[..])
-  Table { methods, queries, left_out: left_out.sorted() }
+  Table { methods, queries, left_out: left_out.sorted(), averages_rows }
 }
 
 // Skips rows of blank cells, and returns false at the end.

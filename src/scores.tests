@@ -167,3 +167,21 @@ test "a cell that looks empty is read as an empty one, wherever it is" {
   expect table.queries == [Query { id: "q1", scores: [1.0, 2.0] }]
   expect parse("query,a,{blank}\nq,1,2\n") fails Problem.unnamed_method(3)
 }
+
+test "a row of averages is checked as any other row is" {
+  expect parse("query,a,b\nq,1,2\nall,1\n") fails Problem.wrong_cell_count(3, 2, 3)
+  expect parse("query,a,b\nq,1,2\nall,,inf\n") fails Problem.not_a_number(3, "b", "inf")
+  expect parse("query,a,b\nq,1,2\nall,1,2\nall,1,2\n") fails Problem.repeated_query(4, "all")
+}
+
+test "a row of averages is known by its line in the file, and a row of blank cells isn't one" {
+  table = parse("\nquery,a,b\n\"two\nlines\",1,2\n,,\n\n\" Mean \",1,2\n")
+  expect table.averages_rows == [AveragesRow { line: 7, id: "Mean" }]
+}
+
+test "an id that only contains a word for averages is a query, and a method may have that name" {
+  id = each("all inclusive", "overall", "means", "avg.", "a mean", "total")
+  table = parse("average,all,mean\n{id},0.5,0.4\n")
+  expect table.methods == ["all", "mean"] and table.averages_rows.is_empty()
+  expect table.queries == [Query { id, scores: [0.5, 0.4] }]
+}
