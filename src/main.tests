@@ -5,9 +5,11 @@ import server/scenarios {
 }
 import ./samples
 
+const old_picture = "<svg>an earlier picture</svg>"
+
 fn with_tool(scene: fn()) {
   table = samples.lucky_mean()
-  files: [(Str, [u8])] = [("in.csv", table.bytes), ("old.svg", "an earlier picture".bytes)]
+  files: [(Str, [u8])] = [("in.csv", table.bytes), ("old.svg", old_picture.bytes)]
   scenarios.run(main, autostart: false, files: files, scene)
 }
 
@@ -85,7 +87,7 @@ test "a bad table exits with 1, and leaves the old picture" with scenarios {
   with_tool(() => {
     expect run_command("-o old.svg", input: "query,a,b\nq,1,x\n")
       == refused(1, `line 2: the score of "b" isn't a finite number: "x"`)
-    expect read_file("old.svg") == "an earlier picture"
+    expect read_file("old.svg") == old_picture
     expect run_command("", input: "query,a,b\n") == refused(1, "there are no queries")
     expect run_command("", input: "query,a,b\n\"q,1,2\n").exit_code == 1
   })
@@ -259,5 +261,22 @@ test "adding rows of averages never changes the picture, and each is named" (
     result = run_command("", input: lines.join("\n"))
     expect result.exit_code == 0 and result.stdout == without.stdout
     expect result.stderr == notes + without.stderr
+  })
+}
+
+fn not_a_picture(path: Str) -> CommandResult {
+  refused(2, "--out won't replace \"{path}\", which isn't an SVG picture")
+}
+
+test "a slip in --out doesn't destroy scores" with scenarios {
+  with_tool(() => {
+    // As after `grep -v all in.csv | tiebars --out in.csv`.
+    write_file("in.csv", five_wins + "all,0.5,0.4\n")
+    expect run_command("--out in.csv", input: five_wins) == not_a_picture("in.csv")
+    expect read_file("in.csv") == five_wins + "all,0.5,0.4\n"
+
+    write_file("old.csv", "query,a,b\nq1,0.1,0.2\n")
+    expect run_command("in.csv --out old.csv") == not_a_picture("old.csv")
+    expect read_file("old.csv") == "query,a,b\nq1,0.1,0.2\n"
   })
 }
