@@ -2,7 +2,7 @@
 import cli
 import csv
 import io
-import system
+import system { Disk }
 import ./comparison { Alpha, Settings, TooFewShuffles }
 import ./permutation { Shuffles }
 import ./picture
@@ -27,6 +27,20 @@ data Failure { exit_code: u8, message: Text }
 const bad_table: u8 = 1
 const bad_command: u8 = 2
 const output_lost: u8 = 3
+
+// No file is written but the picture.
+claim never uses files except [files.read, io.save_or_print]
+
+// It only replaces a file that's empty, or begins as a picture does.
+claim before io.save_or_print(output, _) {
+  if output is some(path) {
+    (last names_ordinary_file(path) returned false) or every contents: List<u8> {
+      if io.holds(path.display(), contents) {
+        contents.is_empty() or contents.starts_with("<svg") or contents.starts_with("<?xml")
+      }
+    }
+  }
+}
 
 fn read_input(options: Options) -> List<u8> {
   read_unless_output(options.file?.path(), options.out?.path()) catch io.Error(e) {
@@ -74,6 +88,12 @@ fn ends_with(file: Path, tail: [u8]) -> Bool {
     and stat.size >= tail.size
     and io.open(file).read_exact(stat.size - tail.size, tail.size) is some(end)
     and end[..] == tail
+}
+
+// A link such as /dev/stdout may lead to a file, but a save doesn't follow it to replace that.
+fn names_ordinary_file(path: Path) -> Bool {
+  stat = if Disk.save_target(path) is :same { io.stat_no_follow(path) } else { io.stat(path) }
+  stat?.kind == :file
 }
 
 fn couldnt_write(e: io.Error) -> Failure {

@@ -1,7 +1,9 @@
 // These tests run the real main on a simulated machine.
+import file_details
 import random
 import server/scenarios {
-  CommandResult, check_all_or_nothing, read_file, run_command, start_command, write_file,
+  CommandResult, check_all_or_nothing, main_host, read_file, read_file_bytes, run_command,
+  start_command, write_file,
 }
 import ./samples
 
@@ -278,5 +280,78 @@ test "a slip in --out doesn't destroy scores" with scenarios {
     write_file("old.csv", "query,a,b\nq1,0.1,0.2\n")
     expect run_command("in.csv --out old.csv") == not_a_picture("old.csv")
     expect read_file("old.csv") == "query,a,b\nq1,0.1,0.2\n"
+  })
+}
+
+table Opening | text: Str                                 | is_picture: Bool {
+  svg         | "<svg"                                    | true
+  edited      | "<?xml version='1.0'?>\n<svg/>\n"         | true
+  xml         | "<?xml"                                   | true
+  almost_svg  | "<sv"                                     | false
+  almost_xml  | "<?xm"                                    | false
+  capitals    | "<SVG>"                                   | false
+  blank_line  | "\n<svg/>"                                | false
+  marked      | "\u{feff}<svg/>"                          | false
+  page        | "<html><svg/>"                            | false
+  zero        | "\u{0}"                                   | false
+  same_table  | "query,all,mean\nall inclusive,0.5,0.4\n" | false
+}
+
+test "--out replaces a file just if it's empty or begins as a picture does" (
+  rest: List<u8>,
+  is_linked: Bool,
+) with scenarios {
+  opening = each(Opening.all)
+  contents = if rest.is_empty() {
+    copy opening.text.bytes
+  } else {
+    concat([opening.text, " ", rest])
+  }
+
+  with_tool(() => {
+    write_file("file", contents)
+    main_host().run_function(() => file_details.make_symlink("file", "link"))
+    output = if is_linked { "link" } else { "file" }
+    result = run_command("--out {output}", input: Opening.same_table.text)
+    if opening.is_picture {
+      expect result == CommandResult {}
+      expect read_file("file") == run_command("", input: Opening.same_table.text).stdout
+    } else {
+      expect result == not_a_picture(output)
+      expect read_file_bytes("file") == contents
+    }
+  })
+}
+
+test "--out replaces an empty file" with scenarios {
+  with_tool(() => {
+    write_file("empty", "")
+    expect run_command("in.csv --out empty") == CommandResult {}
+    expect read_file("empty") == run_command("in.csv").stdout
+  })
+}
+
+test "--out leaves a file that can't be read, even if it could be written" with scenarios {
+  with_tool(() => {
+    main_host().run_function(() => file_details.chmod("old.svg", 0o200))
+    expect run_command("in.csv --out old.svg") == refused(
+      2,
+      `--out won't replace "old.svg", which isn't an SVG picture that can be read: access is denied`,
+    )
+    expect read_file("old.svg") == old_picture
+  })
+}
+
+test "whichever look at the disk fails, scores that --out names are left as they were"
+    with scenarios {
+  output = each("old.csv", "link")
+  failing_call = each(0..12)
+  with_tool(() => {
+    write_file("old.csv", five_wins)
+    main_host().run_function(() => file_details.make_symlink("old.csv", "link"))
+    main_host().edit_disk(disk => { disk.failing_calls = [failing_call] })
+    expect run_command("--out {output}", input: samples.lucky_mean()).exit_code is 2 | 3
+    main_host().edit_disk(disk => { disk.failing_calls = [] })
+    expect read_file("old.csv") == five_wins
   })
 }

@@ -44,24 +44,55 @@ open_for_writing() { "$PROGRAM" "$@" <> table; }
 piped() { cat table | "$PROGRAM" "$@"; }
 after_a_line() { { read -r _; "$PROGRAM" "$@"; } < table; }
 by_tail() { tail -n +2 table | "$PROGRAM" "$@"; }
+filtered() { sed s/q1/first/ table | "$PROGRAM" "$@"; }
+from_another() { "$PROGRAM" in "$@"; }
 
 { echo; cat in; } > table
 cp table kept
 ln -s table soft
 ln table hard
-for feed in by_name redirected open_for_writing piped after_a_line by_tail; do
+for feed in by_name redirected open_for_writing piped after_a_line by_tail filtered from_another; do
   for output in table "$PWD/table" soft hard; do
     expect_exit 2 $feed --out "$output"
     diff kept "$output"
   done
 
-  # Any other file may be replaced, and a stream is written without being read.
+  # A picture may be replaced, and a stream is written without being read.
   expect_exit 0 $feed --out again.svg
   diff picture.svg again.svg
   $feed --out /dev/stdout >> again.svg
   cat picture.svg picture.svg | diff - again.svg
   $feed --out /dev/stdout | diff picture.svg -
 done
+
+# A standard stream is written by any of its names, whatever it's being added to.
+ln -s /dev/stdout to_stdout
+for stream in - /dev/stdout /dev/fd/1 to_stdout /dev/stderr /dev/fd/2; do
+  echo earlier > log
+  "$PROGRAM" in --out $stream >> log 2>&1
+  echo earlier | cat - picture.svg | diff - log
+done
+
+# But a file that's named as a file isn't replaced, even if it's open as a stream or a descriptor.
+if "$PROGRAM" in --out table >> table 2> err; then exit 1; fi
+expect_text err "isn't an SVG picture"
+for descriptor in /dev/stdin /dev/fd/3; do
+  if "$PROGRAM" in --out $descriptor <> table 3<> table 2> err; then exit 1; fi
+done
+diff kept table
+
+# A device or a named pipe is written without being read.
+expect_exit 0 "$PROGRAM" in --out /dev/null
+mkfifo pipe
+timeout 20 "$PROGRAM" in --out pipe &
+timeout 20 cat pipe | diff picture.svg -
+wait $!
+
+# Scores that are saved during a run are safe too. Its warnings fill the pipe, which holds it up.
+{ cat in; seq -f 'gap%g,1,' 50000; } > gaps
+"$PROGRAM" gaps --out late 2>&1 | { read -r _; cp in late; tail -n 1 > err; }
+expect_text err "isn't an SVG picture"
+diff in late
 
 printf 'query,\377,b\nq1,1,2\n' > latin1
 expect_exit 1 "$PROGRAM" latin1
