@@ -16,9 +16,6 @@
 - **Are names or ids that only look alike the same?** Today they're compared exactly, apart from
   spaces, so "café" with its accent typed in two ways is two methods, or two queries. They could be
   refused as repeats.
-- **May `--out` replace a file that isn't a picture?** Today it may, unless it's seen to be the
-  input. So `grep -v all in.csv | tiebars --out in.csv` loses the scores. Replacing only SVG files
-  would stop that.
 
 ## Rules that must always hold
 1. A bar never joins two methods that tested as different, even when they have the same average rank.
@@ -29,6 +26,8 @@
    the correction for all the pairs.
 6. The same scores and seed give the same picture, whatever the order of the rows and columns.
 7. Adding a row of averages to a table never changes its picture.
+8. `--out` never changes a file that has content and doesn't begin as a picture does. Standard output
+   and standard error are written wherever the shell sent them.
 
 ## Other rules
 - Too few `--shuffles` for any pair to test as different are refused, with the number that's needed.
@@ -48,5 +47,9 @@
   and any other table is refused. A quoted id doesn't fit if it spans lines and has a whole row's
   worth of separators, since that's what two stray quotes make of the rows between them.
 - `--out` may not name the input file, even through a link or when standard input is redirected
-  from it. Nor may it name a file that ends with the table that was read, as after `cat` or `tail`.
+  from it.
+- `--out` refuses a file that can't be read, even an empty one, and one with anything before its
+  `<svg` or `<?xml`, even a byte-order mark. It looks before comparing, and again just before saving.
+- An `--out` such as /dev/stdout, or any other link to where standard output or standard error
+  goes, is that stream. Another descriptor, such as /dev/fd/3, exits with 3 if its file has content.
 - If the reader of the picture goes away, as after `| head`, the command ends quietly with 141.

@@ -33,9 +33,11 @@ query with such an id needs another, and any other row of totals must be removed
 | `--shuffles` | 100000 | How many permutations each test draws |
 | `--seed` | 1 | Chooses the permutations |
 
-It exits with 1 for a bad table, 2 for a bad command or a file that it can't read, and 3 if it can't
-write the picture. On four cores, a dozen methods take a few hundredths of a second on 200 queries,
-and about 20 seconds on 200,000.
+`--out` only replaces a file that's empty or begins with `<svg` or `<?xml`, and never the input file.
+
+It exits with 1 for a bad table, 2 for a bad command, a file that it can't read or an `--out` that
+it won't replace, and 3 if it can't write the picture. On four cores, a dozen methods take a few
+hundredths of a second on 200 queries, and about 20 seconds on 200,000.
 
 ## How it decides
 - Within each query, the highest score has rank 1, and equal scores share the average of their ranks.
@@ -46,8 +48,8 @@ and about 20 seconds on 200,000.
   stems fan out, so a bar joins just the stems that it crosses.
 
 ## What's proved, and what's only tested
-The proofs start from the table as it was read, and stop at the results that the picture is drawn
-from. For every table and every setting:
+The proofs start from the table as it was read, and leave out how the picture is drawn from the
+results. For every table and every setting:
 - **Queries.** Each one that's kept has as many scores as there are methods. No query's id or
   method's name appears twice. A row whose id marks it as averages is neither kept nor counted as
   lacking a score. Which ids do so is only tested.
@@ -70,6 +72,9 @@ from. For every table and every setting:
   ahead of the other on average rank.
 - **Settings.** The comparison uses the alpha, shuffles and seed that were read from the command. It
   only refuses a table if the shuffles are too few to reach each pair's share of alpha.
+- **Files.** No file is written but the one that `--out` names. If that's found to be an ordinary
+  file, it's only replaced if it's empty or begins with `<svg` or `<?xml`, so long as no other
+  program changes it meanwhile. Telling a file from a new name, a stream or a device is only tested.
 
 Only tested:
 - That the SVG shows those results. test/read_picture.py reads pictures back by where things are on
@@ -86,8 +91,10 @@ Only tested:
 - Reading the command and the table, including which queries are left out.
 - The mean scores, dividing a total of ranks into an average, and the warning about too few queries.
 - That neither the order of the rows and columns nor a row of averages changes the picture.
-- That a failed save leaves the old picture whole, and that `--out` can't overwrite the input. The
-  exception is a table that was changed on its way through a pipe, as by `grep` or `sort`.
+- That a failed save leaves the old picture whole, and that `--out` refuses the input file and does
+  replace a picture.
+- That scores which are saved there during a run are safe. A file that another program writes in the
+  instant between the last look and the save isn't.
 
 Checked at run time, where the compiler doesn't rule them out: indexes, overflow, and what each
 function requires of its arguments. So it isn't proved that the command never panics. Text widths

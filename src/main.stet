@@ -69,31 +69,29 @@ fn refuse_as_output(input: io.Stat?, output: Path?) {
   }
 }
 
-// A pipe doesn't say which file it came from, so that file can only be known by what it holds.
-fn refuse_if_it_holds(output: Path, input: [u8]) {
-  holds_input = ends_with(output, input) catch e {
-    // The scores can't have come from a file that may not be read.
-    if e.reason is :denied { return }
-    fail couldnt_write(e)
+fn refuse_unless_replaceable(output: Path?) {
+  path = output else return
+  is_file = names_ordinary_file(path) catch e { fail couldnt_write(e) }
+  if not is_file { return }
+
+  refusal = "--out won't replace \"{path}\", which isn't an SVG picture"
+  is_replaceable = is_empty_or_picture(path) catch e {
+    fail Failure { exit_code: bad_command, message: "{refusal} that can be read: {e.reason}" }
   }
 
-  if holds_input {
-    fail Failure { exit_code: bad_command, message: "--out holds the scores that were read" }
-  }
-}
-
-fn ends_with(file: Path, tail: [u8]) -> Bool {
-  stat = io.stat(file) else return false
-  stat.kind is :file
-    and stat.size >= tail.size
-    and io.open(file).read_exact(stat.size - tail.size, tail.size) is some(end)
-    and end[..] == tail
+  if not is_replaceable { fail Failure { exit_code: bad_command, message: refusal } }
 }
 
 // A link such as /dev/stdout may lead to a file, but a save doesn't follow it to replace that.
 fn names_ordinary_file(path: Path) -> Bool {
   stat = if Disk.save_target(path) is :same { io.stat_no_follow(path) } else { io.stat(path) }
   stat?.kind == :file
+}
+
+fn is_empty_or_picture(file: Path) -> Bool {
+  var start: [u8; 5] = [0; 5]
+  size = io.open(file).read_at(0, edit start)
+  size == 0 or start[..size].starts_with("<svg") or start[..size].starts_with("<?xml")
 }
 
 fn couldnt_write(e: io.Error) -> Failure {
@@ -135,9 +133,12 @@ fn run(options: Options) {
     used.alpha == options.alpha and used.shuffles == options.shuffles and used.seed == options.seed
   }
 
-  input = read_input(options)
-  table = parse_table(input)
-  if options.out?.path() is some(output) { refuse_if_it_holds(output, input) }
+  // The picture goes where it was asked to.
+  claim before io.save_or_print(destination, _) { destination == options.out?.path() }
+
+  table = parse_table(read_input(options))
+  output = options.out?.path()
+  refuse_unless_replaceable(output)
   report_left_out(table)
 
   settings = Settings { alpha: options.alpha, shuffles: options.shuffles, seed: options.seed }
@@ -146,7 +147,10 @@ fn run(options: Options) {
   }
 
   svg = picture.svg(compared, options.title)
-  io.save_or_print(options.out?.path(), add => add(svg)) catch e { fail couldnt_write(e) }
+
+  // Comparing can take minutes, and the file may have changed meanwhile.
+  refuse_unless_replaceable(output)
+  io.save_or_print(output, add => add(svg)) catch e { fail couldnt_write(e) }
 }
 
 fn main() -> u8 {
