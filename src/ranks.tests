@@ -39,3 +39,29 @@ test "rounding can't take the mean of the largest scores to infinity" {
     scores.parse(samples.table_text("a,b", [(3, "1.7976931348623157e308,-1.7976931348623157e308")]))
   expect mean_score(table, 0) == most and mean_score(table, 1) == -most
 }
+
+type Gains = List<i16> where it.size <= 12
+type Exponent = Int where -290 <= it <= 290
+
+// The scores are whole numbers times a power of ten, so their total on paper is known.
+test "a mean is zero just if it's under a trillionth of its method's largest score" (
+  drawn: Gains,
+  exponent: Exponent,
+) {
+  gains = drawn.map(gain => Int(gain)) + [1, -1 - drawn.sum()]
+  largest = gains.map(gain => gain.abs()).max() else panic("there are at least two")
+
+  // One more query brings the mean to this many hundredths of a trillionth of the largest score.
+  hundredths = each(0, 1, 99, -99, 101, -101, 100_000)
+  var text = "query,a,rival\nlast,{hundredths * largest * (gains.size + 1)}e{exponent - 14},1e305\n"
+  for at, gain in gains { text.add("q{at},{gain}e{exponent},1e305\n") }
+  text.add("incomplete,1e305,NA\nall,1e305,1e305\n")
+
+  mean = mean_score(scores.parse(text), 0)
+  if hundredths.abs() < 100 {
+    expect mean == 0.0
+  } else {
+    on_paper = "{hundredths * largest}e{exponent - 14}".to_float() else panic("it's a number")
+    expect (mean / on_paper - 1.0).abs() < 0.001
+  }
+}

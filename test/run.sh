@@ -104,6 +104,11 @@ expect_text err 'no such file or folder'
 expect_exit 0 "$PROGRAM" --help
 expect_text out usage
 
+# These scores cancel, but adding so many in order leaves more than a trillionth of the largest.
+{ echo query,a,b; seq -f 'gain%g,0.6,0.6' 120000; seq -f 'loss%g,-0.9,-0.9' 80000; } > cancelling
+expect_exit 0 "$PROGRAM" cancelling
+expect_text out '>0.0000<'
+
 # A table that's the wrong way round has a method for each query. It's refused at once.
 for id in query BM25 Dense; do echo "$id,$(seq -s , 300000)"; done > sideways
 expect_exit 2 timeout 20 "$PROGRAM" sideways
