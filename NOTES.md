@@ -37,6 +37,8 @@
   rounded up, to 12 places for a decision and to at least 3 in the grid.
 - Two scores tie only if they're the same as 64-bit floats. In a test, totals that differ by no more
   than rounding count as equal.
+- A mean is shown as 0.0000 if it's under a trillionth of that method's largest score on the queries
+  that are kept, signs aside. Any other tiny mean keeps its digits, as in 2.000e-20.
 - Methods with the same average rank are placed in the order of their names.
 - The line covers just the whole ranks around the methods, so it needn't start at 1.
 - A repeated query id or method name, a row of the wrong length and an infinite score are refused.

@@ -89,7 +89,8 @@ Only tested:
   worked out for up to 7 methods and 70 queries in a picture, and for 500 queries in a single test.
 - That methods which are alike seldom test as different, over 200 random tables.
 - Reading the command and the table, including which queries are left out.
-- The mean scores, dividing a total of ranks into an average, and the warning about too few queries.
+- The mean scores and when one is shown as zero, dividing a total of ranks into an average, and the
+  warning about too few queries.
 - That neither the order of the rows and columns nor a row of averages changes the picture.
 - That a failed save leaves the old picture whole, and that `--out` refuses the input file and does
   replace a picture.

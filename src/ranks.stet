@@ -1,4 +1,5 @@
 // Compares methods within each query. A method is named by its position in the table.
+import math
 import ./scores { Query, Score, Table }
 
 // The highest score has rank 1, and equal scores share the average of their ranks. That may end in
@@ -59,7 +60,18 @@ pub fn record(table: Table, method: Size, rival: Size) -> Record {
 pub fn mean_score(table: Table, method: Size) -> F64 {
   require method < table.methods.size
 
+  scores = table.queries.map(query => F64(query.scores[method]))
+  if cancel_out(scores) { return 0.0 }
+
   // Dividing first keeps a total of huge scores from overflowing, except by its rounding.
-  total = table.queries.sum(query => query.scores[method] / F64(table.queries.size))
+  total = scores.sum(score => score / F64(scores.size))
   total.clamp(-F64.max_value(), F64.max_value())
+}
+
+// True if the mean is under a trillionth of the largest score, signs aside. The total has to be
+// exact, since adding many scores in order can be off by more than that.
+fn cancel_out(scores: [F64]) -> Bool {
+  var largest = 0.0
+  for score in scores { largest = max(largest, score.abs()) }
+  largest > 0.0 and math.exact_sum(scores).abs() / largest < F64(scores.size) / 1e12
 }
