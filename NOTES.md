@@ -1,21 +1,8 @@
 # Notes
 
 ## Open questions about the spec
-- **Are the tests on scores or on ranks?** The spec doesn't say. They're on the differences between
-  two methods' scores, as is usual in search evaluation, so a pair's uncorrected p-value doesn't
-  depend on which other methods were entered. A test can then favor a method whose average
-  rank is worse, or the same, and the picture lists each pair where that happens.
-- **What if a method has no score for a query?** That query is left out for every method, and the
-  picture says how many were. A method that fails on hard queries gains by this, so give it a 0
-  there if that's what is meant.
 - **May two rows of averages have the same id?** Each is "checked as any other row is", so a second
   `all`, or a second blank id, is refused as a repeat. It may mean that two tables were run together.
-- **Should a table that seems to lack its header or its ids be refused?** Today the first row and
-  column are always taken as those, so such a table loses a query or a method with no warning.
-  Guessing would refuse methods that are named by numbers, as in a sweep of one parameter.
-- **Are names or ids that only look alike the same?** Today they're compared exactly, apart from
-  spaces, so "café" with its accent typed in two ways is two methods, or two queries. They could be
-  refused as repeats.
 
 ## Rules that must always hold
 1. A bar never joins two methods that tested as different, even when they have the same average rank.
@@ -30,6 +17,15 @@
    and standard error are written wherever the shell sent them.
 
 ## Other rules
+- Tests are on the differences in score, so a pair's uncorrected p-value doesn't depend on which
+  other methods were entered. A test can then favor a method whose average rank is worse, or the
+  same, and the picture lists each pair where that happens.
+- A query that lacks a score is left out for every method, and the picture says how many were. A
+  method that fails on hard queries gains by this, so give it a 0 there if that's what is meant.
+- The first row is always the header, and the first column always holds the ids, even if they look
+  like scores.
+- Names and ids that only look alike are different. They're compared exactly, apart from spaces, so
+  "café" with its accent typed in two ways is two methods, or two queries.
 - Too few `--shuffles` for any pair to test as different are refused, with the number that's needed.
   At the default alpha, the default is enough for 100 methods.
 - With too few queries for any pair to test as different, the picture is drawn, with a warning.

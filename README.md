@@ -11,8 +11,9 @@ a grid of wins, ties and losses for every pair.
 The example's scores are made up. Its "LLM reranker" has the highest mean, but comes fourth by rank.
 
 ## The input
-A CSV or TSV file, with a header, a row for each query and a column for each method. The first
-column is always the query's id. Higher scores are better.
+A CSV or TSV file, with a header, a row for each query and a column for each method. Higher scores
+are better. The first row is always the header, and the first column always holds the queries' ids.
+**A table with no header loses a query, and one with no ids loses a method,** without any warning.
 
     query,BM25,SPLADE,ColBERT
     q1,0.41,0.55,0.52

@@ -185,3 +185,14 @@ test "an id that only contains a word for averages is a query, and a method may 
   expect table.methods == ["all", "mean"] and table.averages_rows.is_empty()
   expect table.queries == [Query { id, scores: [0.5, 0.4] }]
 }
+
+test "the first row is the header and the first column has the ids, even if they look like scores" {
+  table = parse("0.1,0.2,0.3\n0.4,0.5,0.6\n")
+  expect table.methods == ["0.2", "0.3"]
+  expect table.queries == [Query { id: "0.4", scores: [0.5, 0.6] }]
+}
+
+test "names and ids that only look alike are different" {
+  table = parse("query,caf\u{e9},cafe\u{301}\ncaf\u{e9},1,2\ncafe\u{301},3,4\n")
+  expect table.methods.size == 2 and table.queries.size == 2
+}
