@@ -1,8 +1,11 @@
 # Notes
 
 ## Open questions about the spec
-- **May two rows of averages have the same id?** Each is "checked as any other row is", so a second
-  `all`, or a second blank id, is refused as a repeat. It may mean that two tables were run together.
+- **Is one file under two spellings "the same path twice"?** Paths are compared as typed, so `a.eval`
+  and `./a.eval` are two methods with the same scores, each named by its path.
+- **What if even the paths can't name the methods?** A picture shows any run of spaces as one, so a
+  table may not have a blank name, or two that differ only in their spaces. Where the methods would
+  be named by such paths, the command exits with 2.
 
 ## Rules that must always hold
 1. A bar never joins two methods that tested as different, even when they have the same average rank.
@@ -15,13 +18,31 @@
 7. Adding a row of averages to a table never changes its picture.
 8. `--out` never changes a file that has content and doesn't begin as a picture does. Standard output
    and standard error are written wherever the shell sent them.
+9. Evaluation files give byte for byte the picture of the table with the same names, scores and
+   options, under the same title, whatever the order of the files and their lines.
+10. A score that's filled in never wins a query against a real one, and the picture says how many
+    were filled in.
 
 ## Other rules
 - Tests are on the differences in score, so a pair's uncorrected p-value doesn't depend on which
   other methods were entered. A test can then favor a method whose average rank is worse, or the
   same, and the picture lists each pair where that happens.
-- A query that lacks a score is left out for every method, and the picture says how many were. A
-  method that fails on hard queries gains by this, so give it a 0 there if that's what is meant.
+- With `--missing drop`, the default, a query that lacks a score is left out for every method, and
+  the picture says how many were.
+- `--missing zero` counts each missing score as 0, and standard error has each method's count, in
+  order of name. A query with no score at all is still left out, and a method with none is refused.
+- If a score needs filling in and any query's score is negative, the scores are refused. -0 isn't
+  negative. A row of averages is never filled in, and its scores don't count here.
+- `--measure NAME` takes two or more evaluation files, and neither `-` nor the same path twice.
+  Without it there's one table at most. The default title then ends with "on NAME".
+- An evaluation file's lines are blank, or have a measure, a query's id and a value, between spaces
+  or tabs. Only those of exactly NAME count, and their ids and values follow a table's rules, but
+  averages are left out in silence. A query that only other files list is a missing score.
+- An evaluation file has to be UTF-8 throughout. One with no query's score for NAME is refused, with
+  the measures that it has per query, or else advice to use `trec_eval -q`. If all its values for
+  NAME are missing, as NaN is, it's refused too, and NAME is among those measures.
+- A method is named by its file, without folders or last extension. If any such name is blank or any
+  two are the same, each is named by its path as typed. Spaces in either are read as in a header.
 - The first row is always the header, and the first column always holds the ids, even if they look
   like scores.
 - Names and ids that only look alike are different. They're compared exactly, apart from spaces, so
@@ -40,11 +61,12 @@
 - A repeated query id or method name, a row of the wrong length and an infinite score are refused.
   A row of blank cells is skipped in silence. Semicolons and bars also work as separators.
 - A row of averages may be anywhere below the header, and may lack a score. It's checked as any
-  other row is, so a damaged one has the table refused. A table of only such rows has no queries.
+  other row is, so a damaged one, or a second with the same id, has the table or the evaluation file
+  refused. A table of only such rows has no queries.
 - Cells may be quoted as in CSV. If a TSV's quotes don't fit that, they're all read as plain text,
   and any other table is refused. A quoted id doesn't fit if it spans lines and has a whole row's
   worth of separators, since that's what two stray quotes make of the rows between them.
-- `--out` may not name the input file, even through a link or when standard input is redirected
+- `--out` may not name an input file, even through a link or when standard input is redirected
   from it.
 - `--out` refuses a file that can't be read, even an empty one, and one with anything before its
   `<svg` or `<?xml`, even a byte-order mark. It looks before comparing, and again just before saving.
