@@ -9,6 +9,19 @@ pub data Query { id: Text, scores: List<Score> }
 
 pub data AveragesRow { line: Int, id: Text }
 
+// A cell is none where its method has no score.
+pub data Row { id: Text, cells: List<Score?> }
+
+// The scores as they were read, before anything is done about those that are missing.
+pub type Sheet { methods: List<Text>, rows: List<Row>, averages_rows: List<AveragesRow> }
+  claim @methods.size >= 2 and are_distinct(@methods)
+  claim every row in @rows {
+    row.cells.size == @methods.size and not is_id_of_averages(row.id)
+  }
+  claim every later in 0..@rows.size {
+    every earlier in 0..later { @rows[earlier].id < @rows[later].id }
+  }
+
 pub type Table {
   pub readonly methods: List<Text>,
   // These are sorted by id, so that the order of the file's rows changes no result.
@@ -68,11 +81,30 @@ pub fn Problem.message(self) -> Text {
   }
 }
 
+fn tabulate(take sheet: Sheet) -> Table {
+  Sheet { methods, rows, averages_rows } = take sheet
+  if rows.is_empty() { fail Problem.no_queries }
+
+  var queries = List<Query>(), left_out = List<Text>()
+  for row in take rows {
+    if row.cells.all(cell => cell is not none) {
+      queries.push(Query { id: row.id, scores: row.cells.filter_map(cell => cell) })
+    } else {
+      left_out.push(row.id)
+    }
+  }
+
+  if queries.is_empty() { fail Problem.no_complete_queries }
+  Table { methods, queries, left_out, averages_rows }
+}
+
+pub fn parse(text: Str) -> Table { tabulate(parse_sheet(text)) }
+
 const separators: List<csv.Separator> = [',', '\t', ';', '|']
 
 // Names and ids can mislead the guess. Only the table's own separator splits its scores into
 // numbers, so it's safe to try the rest. If none fits, the problem is told as the guess found it.
-pub fn parse(text: Str) -> Table {
+fn parse_sheet(text: Str) -> Sheet {
   guess = csv.guess_separator(text)
   parse_separated(text, guess) catch problem {
     for other in separators.filter(separator => separator != guess) {
@@ -84,24 +116,23 @@ pub fn parse(text: Str) -> Table {
 }
 
 // Some programs quote a TSV's cells as they would a CSV's, and others write each quote as it is.
-fn parse_separated(text: Str, separator: csv.Separator) -> Table {
+fn parse_separated(text: Str, separator: csv.Separator) -> Sheet {
   parse_rows(text, separator) catch e {
     if separator != '\t' or e is not (csv.ParseError(_) | Problem(:stray_quote(_))) { fail e }
     parse_rows(csv.repair(text, separator, csv.Leniency { quotes: :off }), separator)
   }
 }
 
-fn parse_rows(text: Str, separator: csv.Separator) -> Table {
+fn parse_rows(text: Str, separator: csv.Separator) -> Sheet {
   var reader = csv.reader(text, separator)
   if not next_row(edit reader) { fail Problem.too_few_methods }
   methods = parse_header(reader.row)
 
-  var queries = List<Query>(), left_out = List<Text>(), seen = Set<Text>()
-  var averages_rows = List<AveragesRow>()
+  var rows = List<Row>(), averages_rows = List<AveragesRow>(), seen = Set<Text>()
   while next_row(edit reader) {
-    invariant every query in queries { seen.has(query.id) }
-    invariant every later in 0..queries.size {
-      every earlier in 0..later { queries[earlier].id != queries[later].id }
+    invariant every earlier in rows { seen.has(earlier.id) }
+    invariant every later in 0..rows.size {
+      every earlier in 0..later { rows[earlier].id != rows[later].id }
     }
 
     row = reader.row
@@ -118,22 +149,16 @@ fn parse_rows(text: Str, separator: csv.Separator) -> Table {
     if seen.has(id) { fail Problem.repeated_query(reader.line, id) }
     seen.add(id)
 
-    scores = parse_scores(row[1..], methods, reader.line)
+    cells = parse_scores(row[1..], methods, reader.line)
     if is_id_of_averages(id) {
       averages_rows.push(AveragesRow { line: reader.line, id })
-    } else if scores.size == methods.size {
-      queries.push(Query { id, scores })
     } else {
-      left_out.push(id)
+      rows.push(Row { id, cells })
     }
   }
 
-  if queries.is_empty() {
-    fail if left_out.is_empty() { Problem.no_queries } else { Problem.no_complete_queries }
-  }
-
-  queries.sort_by(query => query.id[..])
-  Table { methods, queries, left_out: left_out.sorted(), averages_rows }
+  rows.sort_by(row => row.id[..])
+  Sheet { methods, rows, averages_rows }
 }
 
 // Skips rows of blank cells, and returns false at the end.
@@ -164,14 +189,16 @@ fn parse_header(row: [Text]) -> List<Text> {
   methods
 }
 
-// Returns the scores that are there, so the list is short if any are missing.
-fn parse_scores(cells: [Text], methods: [Text], line: Int) -> List<Score> {
+fn parse_scores(cells: [Text], methods: [Text], line: Int) -> List<Score?> {
   require cells.size == methods.size
 
-  var scores = List<Score>()
+  var scores = List<Score?>()
   for at, cell in cells {
-    if is_missing(cell.trim()) { continue }
-    score = parse_score(cell.trim()) else fail Problem.not_a_number(line, methods[at], cell)
+    score = parse_score(cell.trim())
+    if score is none and not is_missing(cell.trim()) {
+      fail Problem.not_a_number(line, methods[at], cell)
+    }
+
     scores.push(score)
   }
 
