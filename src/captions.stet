@@ -15,6 +15,11 @@ pub fn warnings(comparison: Comparison) -> List<Text> {
     found.push("{queries} left out for every method, because a score was missing.")
   }
 
+  if comparison.filled_count > 0 {
+    scores = comparison.filled_count.with_noun("missing score was", "missing scores were")
+    found.push("{scores} counted as 0.")
+  }
+
   if comparison.has_too_few_queries() {
     found.push("There are too few queries for any pair to test as different, whatever the scores.")
   }

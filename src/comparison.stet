@@ -21,6 +21,7 @@ pub type Comparison {
   pub readonly settings: Settings,
   pub readonly query_count: Size,
   pub readonly left_out_count: Size,
+  pub readonly filled_count: Int,
   pub readonly standings: List<Standing>,
   pub readonly grid: List<List<Matchup>>,
   pub readonly bars: List<Bar>,
@@ -192,6 +193,7 @@ pub fn compare(table: Table, settings: Settings) -> Comparison {
     settings,
     query_count: table.queries.size,
     left_out_count: table.left_out.size,
+    filled_count: table.filled_counts.sum(),
     standings,
     grid,
     bars: found,

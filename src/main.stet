@@ -6,21 +6,22 @@ import system { Disk }
 import ./comparison { Alpha, Settings, TooFewShuffles }
 import ./permutation { Shuffles }
 import ./picture
-import ./scores
+import ./scores { Missing }
 
 // Draws search methods by average rank as SVG, with bars joining those not shown to differ. FILE is
 // CSV or TSV, with a header, a row for each query, its id first, and a column for each method.
 // Higher scores are better. With no FILE, standard input is read.
 data Options {
   file: cli.FileOrDash?,
-  out: cli.FileOrDash?,                     // save the picture here instead of printing it
+  out: cli.FileOrDash?,  // save the picture here instead of printing it
+  missing: Missing = :drop,  // leave out a query that lacks a score, or count it as 0
   title: Text = "Methods by average rank",  // the picture's heading
-  alpha: Alpha = 0.05,                      // the accepted chance of even one false difference
-  shuffles: Shuffles = 100_000,             // how many permutations each test draws
-  seed: Int = 1,                            // chooses the permutations
+  alpha: Alpha = 0.05,  // the accepted chance of even one false difference
+  shuffles: Shuffles = 100_000,  // how many permutations each test draws
+  seed: Int = 1,  // chooses the permutations
 }
 
-Options is cli.Cli { file as "FILE", out as "-o --out" }
+Options is cli.Cli { file as "FILE", out as "-o --out", missing as "--missing" }
 
 data Failure { exit_code: u8, message: Text }
 
@@ -98,9 +99,9 @@ fn couldnt_write(e: io.Error) -> Failure {
   Failure { exit_code: output_lost, message: "couldn't write the picture: {e}" }
 }
 
-fn parse_table(input: [u8]) -> scores.Table {
+fn parse_table(input: [u8], missing: Missing) -> scores.Table {
   text = input.utf8() else fail Failure { exit_code: bad_table, message: "the table isn't UTF-8" }
-  scores.parse(text) catch e {
+  scores.parse(text, missing) catch e {
     message = match e {
       scores.Problem(problem) => problem.message()
       csv.ParseError(problem) => problem.text()
@@ -121,6 +122,14 @@ fn report_left_out(table: scores.Table) {
   }
 }
 
+fn report_filled(table: scores.Table) {
+  counts = List.filled_by(table.methods.size, at => (table.methods[at], table.filled_counts[at]))
+  for (name, count) in counts.filter(((_, count)) => count > 0).sorted() {
+    filled = "{count.with_noun("missing score")} of {name}"
+    Log.line("tiebars: counted {system.unquoted_line(filled)} as 0")
+  }
+}
+
 fn advice(shortage: TooFewShuffles) -> Text {
   pairs = shortage.pair_count.with_noun("pair", "pairs")
   needed = shortage.needed else return "--alpha is too small to share among {pairs} of methods"
@@ -136,10 +145,11 @@ fn run(options: Options) {
   // The picture goes where it was asked to.
   claim before io.save_or_print(destination, _) { destination == options.out?.path() }
 
-  table = parse_table(read_input(options))
+  table = parse_table(read_input(options), options.missing)
   output = options.out?.path()
   refuse_unless_replaceable(output)
   report_left_out(table)
+  report_filled(table)
 
   settings = Settings { alpha: options.alpha, shuffles: options.shuffles, seed: options.seed }
   compared = comparison.compare(table, settings) catch shortage {

@@ -141,7 +141,9 @@ test "a bad command exits with 2" with scenarios {
     )
     expect run_command("in.csv --alpha 0.000000000002")
       == refused(2, "--alpha is too small to share among 3 pairs of methods")
-    for option in ["--alpha 0", "--alpha 1", "--shuffles 0", "--seed x"] {
+    for option in [
+      "--alpha 0", "--alpha 1", "--shuffles 0", "--seed x", "--missing one", "--missing Zero",
+    ] {
       expect run_command("in.csv {option}").exit_code == 2
     }
   })
@@ -241,6 +243,7 @@ test "adding rows of averages never changes the picture, and each is named" (
   queries: Queries,
   added: [Averages; 2],
   is_tsv: Bool,
+  missing: Missing,
 ) with scenarios {
   separator = if is_tsv { "\t" } else { "," }
   var lines: List<Text> = ["query{separator}a{separator}b", row_text("q", [1, 2], separator)]
@@ -259,8 +262,8 @@ test "adding rows of averages never changes the picture, and each is named" (
   }
 
   with_tool(() => {
-    without = run_command("", input: plain)
-    result = run_command("", input: lines.join("\n"))
+    without = run_command("--missing {missing.name}", input: plain)
+    result = run_command("--missing {missing.name}", input: lines.join("\n"))
     expect result.exit_code == 0 and result.stdout == without.stdout
     expect result.stderr == notes + without.stderr
   })
@@ -353,5 +356,46 @@ test "whichever look at the disk fails, scores that --out names are left as they
     expect run_command("--out {output}", input: samples.lucky_mean()).exit_code is 2 | 3
     main_host().edit_disk(disk => { disk.failing_calls = [] })
     expect read_file("old.csv") == five_wins
+  })
+}
+
+test "--missing zero says how many scores it filled in, for each method in order of name"
+    with scenarios {
+  table = "query,sparse v2,full,dense\nq1,,1,\nq2,2,1,NA\nq3,2,1,3\nq4,NA,,\n"
+  with_tool(() => {
+    result = run_command("--missing zero", input: table)
+    expect result.exit_code == 0
+    expect result.stderr.lines() == [
+      "tiebars: left out query q4, which lacks a score",
+      "tiebars: counted 2 missing scores of dense as 0",
+      "tiebars: counted 1 missing score of sparse v2 as 0",
+    ]
+
+    expect result.stdout.count("counted as 0") == 1
+    expect result.stdout.contains(">3 missing scores were counted as 0.<")
+    expect result.stdout.contains("the same 3 queries.")
+    expect result.stdout.contains(">1 other query was left out")
+    expect run_command("--missing drop", input: table) == run_command("", input: table)
+  })
+}
+
+test "--missing zero refuses to let a 0 beat a negative score, or stand for a whole method"
+    with scenarios {
+  with_tool(() => {
+    expect run_command("--missing zero", input: "query,a,b\nq1,0.5,-0.4\nq2,0.2,NA\n") == refused(
+      1,
+      `can't count missing scores as 0, since a 0 would beat a negative score, such as that of "b" on query "q1"`,
+    )
+    expect run_command("--missing zero", input: "query,a,b\nq1,0.5,\n")
+      == refused(1, `"b" has no score on any query`)
+  })
+}
+
+test "with nothing to fill in, --missing zero changes nothing" with scenarios {
+  table = "query,a,b\nq1,0.5,-0.4\nq2,NA,\nq3,0.1,0.1\nall,0.3,NA\n"
+  with_tool(() => {
+    result = run_command("--missing zero", input: table)
+    expect result.exit_code == 0 and result.stderr.contains("left out query q2")
+    expect result == run_command("", input: table)
   })
 }

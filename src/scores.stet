@@ -9,6 +9,9 @@ pub data Query { id: Text, scores: List<Score> }
 
 pub data AveragesRow { line: Int, id: Text }
 
+// A missing score either has its query left out, or counts as 0.
+pub type Missing = drop | zero
+
 // A cell is none where its method has no score.
 pub data Row { id: Text, cells: List<Score?> }
 
@@ -26,8 +29,10 @@ pub type Table {
   pub readonly methods: List<Text>,
   // These are sorted by id, so that the order of the file's rows changes no result.
   pub readonly queries: List<Query>,
-  // The ids of the queries that some method has no score for.
+  // The ids of the queries that were left out because scores are missing.
   pub readonly left_out: List<Text>,
+  // How many of each method's scores were missing, and count as 0.
+  pub readonly filled_counts: List<Size>,
   // These are in the file's order.
   pub readonly averages_rows: List<AveragesRow>,
 }
@@ -64,6 +69,8 @@ pub type Problem =
   | not_a_number(line: Int, method: Text, cell: Text)
   | no_queries
   | no_complete_queries
+  | no_scores(method: Text)
+  | negative(id: Text, method: Text)
 
 pub fn Problem.message(self) -> Text {
   match self {
@@ -78,27 +85,49 @@ pub fn Problem.message(self) -> Text {
       "line {line}: the score of \"{method}\" isn't a finite number: \"{cell}\""
     :no_queries => "there are no queries"
     :no_complete_queries => "no query has a score for every method"
+    :no_scores(method) => "\"{method}\" has no score on any query"
+    :negative(id, method) =>
+      "can't count missing scores as 0, since a 0 would beat a negative score, such as that of "
+        + "\"{method}\" on query \"{id}\""
   }
 }
 
-fn tabulate(take sheet: Sheet) -> Table {
+fn tabulate(take sheet: Sheet, missing: Missing) -> Table {
   Sheet { methods, rows, averages_rows } = take sheet
   if rows.is_empty() { fail Problem.no_queries }
 
-  var queries = List<Query>(), left_out = List<Text>()
-  for row in take rows {
-    if row.cells.all(cell => cell is not none) {
-      queries.push(Query { id: row.id, scores: row.cells.filter_map(cell => cell) })
-    } else {
-      left_out.push(row.id)
-    }
+  left_out = rows.filter(row => not row.is_kept(missing)).map(row => row.id)
+  kept = rows.filter(row => row.is_kept(missing))
+  filled_counts: List<Size> =
+    List.filled_by(methods.size, method => kept.count(row => row.cells[method] is none))
+
+  if missing is :zero and filled_counts.find(kept.size) is some(method) {
+    fail Problem.no_scores(methods[method])
   }
 
-  if queries.is_empty() { fail Problem.no_complete_queries }
-  Table { methods, queries, left_out, averages_rows }
+  if kept.is_empty() { fail Problem.no_complete_queries }
+  if filled_counts.any(count => count > 0) { refuse_negative(methods, kept) }
+
+  queries = kept.map(row => Query { id: row.id, scores: row.cells.map(cell => cell else 0.0) })
+  Table { methods, queries, left_out, filled_counts, averages_rows }
 }
 
-pub fn parse(text: Str) -> Table { tabulate(parse_sheet(text)) }
+fn Row.is_kept(self, missing: Missing) -> Bool {
+  match missing {
+    :drop => @cells.all(cell => cell is not none)
+    :zero => @cells.any(cell => cell is not none)
+  }
+}
+
+fn refuse_negative(methods: [Text], rows: [Row]) {
+  for row in rows {
+    for method, cell in row.cells {
+      if cell is some(score) and score < 0.0 { fail Problem.negative(row.id, methods[method]) }
+    }
+  }
+}
+
+pub fn parse(text: Str, missing: Missing = :drop) -> Table { tabulate(parse_sheet(text), missing) }
 
 const separators: List<csv.Separator> = [',', '\t', ';', '|']
 

@@ -196,3 +196,35 @@ test "names and ids that only look alike are different" {
   table = parse("query,caf\u{e9},cafe\u{301}\ncaf\u{e9},1,2\ncafe\u{301},3,4\n")
   expect table.methods.size == 2 and table.queries.size == 2
 }
+
+test "a missing score can count as 0, unless its query has no score at all" {
+  missing = each("", " ", "NA", "n/a", "NaN")
+  table = parse("query,a,b,c\nq1,1,{missing},3\nq2,4,5,0\nq3,NA,{missing},\n", :zero)
+  expect table.queries
+    == [Query { id: "q1", scores: [1.0, 0.0, 3.0] }, Query { id: "q2", scores: [4.0, 5.0, 0.0] }]
+  expect table.left_out == ["q3"] and table.filled_counts == [0, 1, 0]
+}
+
+test "with zeros filled in, no query has to be complete, but each method needs a score" {
+  expect parse("query,a,b\nq1,1,\nq2,,2\n", :zero).filled_counts == [1, 1]
+  expect parse("query,a,b\nq1,1,\nq2,2,\nall,1,2\n", :zero) fails Problem.no_scores("b")
+  expect parse("query,a,b\nq1,NA,NA\n", :zero) fails Problem.no_scores("a")
+  expect parse("query,a,b\nall,1,2\n", :zero) fails Problem.no_queries
+}
+
+test "a 0 isn't filled in if any query's score is negative" {
+  expect parse("query,a,b,c\nq,1,,-1e-300\n r ,1,1,1\n", :zero) fails Problem.negative("q", "c")
+  expect parse("query,a,b\nq1,1,\nq2,-1,2\n", :zero) fails Problem.negative("q2", "a")
+
+  // The commas in these names and ids mislead the guess at the separator.
+  expect parse(
+    "query\ta,1,2\tb,1,2\nq,1,2,3,4\t-1\t\nr,1,2,3,4\t1\t1\n",
+    :zero,
+  ) fails Problem.negative("q,1,2,3,4", "a,1,2")
+}
+
+test "a negative score is accepted where nothing is filled in, and -0 isn't negative" {
+  expect parse("query,a,b\nq1,1,-1\nq2,NA,\nall,1,NA\n", :zero).filled_counts == [0, 0]
+  expect parse("query,a,b\nq1,1,-1\nq2,1,\n", :drop).filled_counts == [0, 0]
+  expect parse("query,a,b\nq1,1,2\nq2,-0.0,\nall,-1,NA\n", :zero).filled_counts == [0, 1]
+}

@@ -256,23 +256,28 @@ def check_legible(page):
             assert not under.tag == over.tag == "rect", (under, over)
 
 
-def check_captions(page, scores, left_out, alpha, seed):
+def check_captions(page, scores, left_out, filled, alpha, seed):
     methods, queries, words = len(scores), len(next(iter(scores.values()))), page.words()
     pairs = methods * (methods - 1) // 2
     assert f"{methods} methods, ranked on the same {queries:,} quer" in words
     assert re.findall(r"(\d+) other quer", words) == ([str(left_out)] if left_out else [])
+    were = "score was" if filled == 1 else "scores were"
+    assert re.findall(r"\S+ missing \w+ \w+ counted as 0\.", words) == (
+        [f"{filled:,} missing {were} counted as 0."] if filled else [])
+    seen.update({"one filled score": filled == 1, "filled and left out": filled > 1 and left_out > 0})
     assert ("too few queries" in words) == (Fraction(2, 2 ** queries) * pairs > Fraction(alpha))
     assert f"{SHUFFLES:,} shuffles and seed {seed}." in words
     assert f"correction for {pairs:,} pair" in words and words.endswith(f"if p ≤ {alpha}.")
 
 
-def check(columns, *options, alpha="0.05", seed=1, has_p_model=True):
+def check(columns, *options, alpha="0.05", seed=1, missing="drop", has_p_model=True):
     rows = list(zip(*columns.values()))
-    complete = [row for row in rows if None not in row]
-    scores = dict(zip(columns, zip(*complete)))
-    page = Page(draw(columns, f"--alpha={alpha}", f"--seed={seed}", *options))
+    kept = [row for row in rows if row.count(None) < (len(row) if missing == "zero" else 1)]
+    filled = sum(row.count(None) for row in kept)
+    scores = {name: [s or 0 for s in own] for name, own in zip(columns, zip(*kept))}
+    page = Page(draw(columns, f"--alpha={alpha}", f"--seed={seed}", f"--missing={missing}", *options))
     check_legible(page)
-    check_captions(page, scores, len(rows) - len(complete), alpha, seed)
+    check_captions(page, scores, len(rows) - len(kept), filled, alpha, seed)
     stems = check_line(page, scores)
     p_ranges = corrected_p_ranges(scores) if has_p_model else None
     verdicts = check_grid(page, scores, list(stems), alpha, p_ranges)
@@ -318,6 +323,14 @@ for name in ["W" * 200, "検索" * 40, "</text>]]>'", "مرحبا"]:
     check({"a": [1, 2, 3], name: [2, 2, 1]}, "--title", name * 3)
 check_legible(Page(draw({"a\x01": [1], "b\uffff": [2]}, "--title", "\x1b\ufffe")))
 
+# Methods that fail on some queries, though never the first, and score 0 there.
+for _ in range(60):
+    columns = random_columns(rng, rng.randint(2, 5), rng.choice([1, 6, 12, 30]))
+    rate = rng.choice([0, 0.1, 0.6])
+    check({name: own[:1] + [None if rng.random() < rate else s for s in own[1:]]
+           for name, own in columns.items()}, missing="zero")
+
 for case in ["bars", "overlapping bars", "hidden ties", "reversals", "equal ranks",
-             "level headings", "slanted headings", "sampled p-values"]:
+             "level headings", "slanted headings", "sampled p-values", "one filled score",
+             "filled and left out"]:
     assert seen[case], case
