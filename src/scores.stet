@@ -15,6 +15,9 @@ pub type Missing = drop | zero
 // A cell is none where its method has no score.
 pub data Row { id: Text, cells: List<Score?> }
 
+// One method's cells, by their ids, including any averages.
+pub type Column = Map<Text, Score?>
+
 // The scores as they were read, before anything is done about those that are missing.
 pub type Sheet { methods: List<Text>, rows: List<Row>, averages_rows: List<AveragesRow> }
   claim @methods.size >= 2 and are_distinct(@methods)
@@ -55,7 +58,7 @@ spec fn are_distinct(names: [Text]) -> Bool {
   }
 }
 
-fn is_id_of_averages(id: Str) -> Bool {
+pub fn is_id_of_averages(id: Str) -> Bool {
   id.is_blank() or id.lower_ascii() is "all" | "mean" | "amean" | "average" | "avg"
 }
 
@@ -223,15 +226,20 @@ fn parse_scores(cells: [Text], methods: [Text], line: Int) -> List<Score?> {
 
   var scores = List<Score?>()
   for at, cell in cells {
-    score = parse_score(cell.trim())
-    if score is none and not is_missing(cell.trim()) {
-      fail Problem.not_a_number(line, methods[at], cell)
-    }
-
+    score = parse_cell(cell) catch _ { fail Problem.not_a_number(line, methods[at], cell) }
     scores.push(score)
   }
 
   scores
+}
+
+pub data NotANumber {}
+
+// Returns none for a missing score.
+pub fn parse_cell(cell: Str) -> Score? {
+  if is_missing(cell.trim()) { return none }
+  score = parse_score(cell.trim()) else fail NotANumber {}
+  score
 }
 
 fn parse_score(cell: Str) -> Score? { Score.of(try cell.to_float()) }
