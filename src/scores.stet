@@ -210,8 +210,7 @@ fn parse_header(row: [Text]) -> List<Text> {
   for column in 1..row.size {
     invariant every method in methods { seen.has(method) }
 
-    // A picture shows any run of spaces as one, so names that differ only there are the same name.
-    name = unicode.words(row[column]).join(" ")
+    name = as_name(row[column])
     if name.is_blank() { fail Problem.unnamed_method(column + 1) }
     if seen.has(name) { fail Problem.repeated_method(name) }
     seen.add(name)
@@ -220,6 +219,9 @@ fn parse_header(row: [Text]) -> List<Text> {
 
   methods
 }
+
+// A picture shows any run of spaces as one, so names that differ only there are the same name.
+pub fn as_name(text: Str) -> Text { unicode.words(text).join(" ") }
 
 fn parse_scores(cells: [Text], methods: [Text], line: Int) -> List<Score?> {
   require cells.size == methods.size

@@ -1,0 +1,36 @@
+// Names each method after its evaluation file.
+import ./scores
+
+pub type Problem = repeated_path(Text) | unusable_path(Text)
+
+pub fn Problem.message(self) -> Text {
+  match self {
+    :repeated_path(path) => "\"{path}\" is given twice"
+    :unusable_path(path) =>
+      "\"{path}\" can't name a method, since it's blank or differs from another path only in spaces"
+  }
+}
+
+// The names are in the order of the paths.
+pub fn method_names(paths: [Text]) -> List<Text> {
+  short = paths.map(path => scores.as_name(without_folders_or_extension(path)))
+  if find_blank_or_repeated(short) is none { return short }
+
+  typed = paths.map(path => scores.as_name(path))
+  at = find_blank_or_repeated(typed) else return typed
+  path = paths[at]
+  fail if paths[..at].has(path) { Problem.repeated_path(path) } else { Problem.unusable_path(path) }
+}
+
+fn without_folders_or_extension(path: Str) -> Str {
+  file = path.cut_last('/').1 else path
+  file.cut_last('.').0
+}
+
+fn find_blank_or_repeated(names: [Text]) -> Int? {
+  for at, name in names {
+    if name.is_blank() or names[..at].has(name) { return at }
+  }
+
+  none
+}
