@@ -1,27 +1,34 @@
-// The command: reads a table of scores, and prints or saves its picture.
+// The command: reads a table of scores or each method's evaluation file, and prints or saves the
+// picture.
 import cli
 import csv
 import io
 import system { Disk }
 import ./comparison { Alpha, Settings, TooFewShuffles }
+import ./evaluation
+import ./naming
 import ./permutation { Shuffles }
 import ./picture
 import ./scores { Missing }
 
 // Draws search methods by average rank as SVG, with bars joining those not shown to differ. FILE is
 // CSV or TSV, with a header, a row for each query, its id first, and a column for each method.
-// Higher scores are better. With no FILE, standard input is read.
+// Higher scores are better. With no FILE, standard input is read. With --measure, give two or more
+// FILEs, each with what trec_eval -q printed for one method.
 data Options {
-  file: cli.FileOrDash?,
-  out: cli.FileOrDash?,  // save the picture here instead of printing it
-  missing: Missing = :drop,  // leave out a query that lacks a score, or count it as 0
-  title: Text = "Methods by average rank",  // the picture's heading
-  alpha: Alpha = 0.05,  // the accepted chance of even one false difference
+  files: List<cli.FileOrDash>,
+  out: cli.FileOrDash?,          // save the picture here instead of printing it
+  measure: Text?,                // read this measure from each method's evaluation file
+  missing: Missing = :drop,      // drop a query that lacks a score, or count the score as 0
+  title: Text?,                  // the picture's heading, in place of "Methods by average rank"
+  alpha: Alpha = 0.05,           // the accepted chance of even one false difference
   shuffles: Shuffles = 100_000,  // how many permutations each test draws
-  seed: Int = 1,  // chooses the permutations
+  seed: Int = 1,                 // chooses the permutations
 }
 
-Options is cli.Cli { file as "FILE", out as "-o --out", missing as "--missing" }
+Options is cli.Cli {
+  files as "FILE", out as "-o --out", measure as "--measure NAME", missing as "--missing"
+}
 
 data Failure { exit_code: u8, message: Text }
 
@@ -43,8 +50,44 @@ claim before io.save_or_print(output, _) {
   }
 }
 
-fn read_input(options: Options) -> List<u8> {
-  read_unless_output(options.file?.path(), options.out?.path()) catch io.Error(e) {
+fn read_scores(options: Options) -> scores.Table {
+  output = options.out?.path()
+  if options.measure is some(measure) {
+    return read_evaluations(options.files, measure, options.missing, output)
+  }
+
+  if options.files.size > 1 {
+    message = "a table is one file: to read each method's evaluation file, add --measure NAME"
+    fail Failure { exit_code: bad_command, message }
+  }
+
+  parse_table(read_input(options.files.first()?.path(), output), options.missing)
+}
+
+fn read_evaluations(
+  files: [cli.FileOrDash],
+  measure: Str,
+  missing: Missing,
+  output: Path?,
+) -> scores.Table {
+  if files.size < 2 or files.any(file => file.path() is none) {
+    message = "--measure takes two or more files, one for each method, and - can't be among them"
+    fail Failure { exit_code: bad_command, message }
+  }
+
+  methods = naming.method_names(files.map(file => "{file.text()}")) catch problem {
+    fail Failure { exit_code: bad_command, message: problem.message() }
+  }
+
+  columns =
+    files.map(file => parse_evaluation(file.text(), read_input(file.path(), output), measure))
+  scores.from_columns(methods, columns, missing) catch problem {
+    fail Failure { exit_code: bad_table, message: problem.message() }
+  }
+}
+
+fn read_input(input: Path?, output: Path?) -> List<u8> {
+  read_unless_output(input, output) catch io.Error(e) {
     fail Failure { exit_code: bad_command, message: "{e}" }
   }
 }
@@ -111,6 +154,13 @@ fn parse_table(input: [u8], missing: Missing) -> scores.Table {
   }
 }
 
+fn parse_evaluation(path: Str, input: [u8], measure: Str) -> scores.Column {
+  text = input.utf8() else fail Failure { exit_code: bad_table, message: "{path} isn't UTF-8" }
+  evaluation.parse(text, measure) catch problem {
+    fail Failure { exit_code: bad_table, message: "{path}: {problem.message()}" }
+  }
+}
+
 fn report_left_out(table: scores.Table) {
   for row in table.averages_rows {
     id = system.unquoted_line(row.id)
@@ -136,6 +186,11 @@ fn advice(shortage: TooFewShuffles) -> Text {
   "too few shuffles to show any difference among {pairs} of methods: --shuffles must be at least {needed}"
 }
 
+fn default_title(measure: Str?) -> Text {
+  name = measure else return "Methods by average rank"
+  "Methods by average rank on {name}"
+}
+
 fn run(options: Options) {
   // The methods are compared with the settings that were asked for.
   claim before comparison.compare(_, used) {
@@ -145,7 +200,7 @@ fn run(options: Options) {
   // The picture goes where it was asked to.
   claim before io.save_or_print(destination, _) { destination == options.out?.path() }
 
-  table = parse_table(read_input(options), options.missing)
+  table = read_scores(options)
   output = options.out?.path()
   refuse_unless_replaceable(output)
   report_left_out(table)
@@ -156,7 +211,7 @@ fn run(options: Options) {
     fail Failure { exit_code: bad_command, message: advice(shortage) }
   }
 
-  svg = picture.svg(compared, options.title)
+  svg = picture.svg(compared, options.title else default_title(options.measure))
 
   // Comparing can take minutes, and the file may have changed meanwhile.
   refuse_unless_replaceable(output)

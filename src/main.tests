@@ -399,3 +399,120 @@ test "with nothing to fill in, --missing zero changes nothing" with scenarios {
     expect result == run_command("", input: table)
   })
 }
+
+// As trec_eval -q writes it, for queries from 301 on, with other measures and the averages.
+fn evaluation_lines(values: [Str], average: Str) -> List<Text> {
+  var lines = List<(Text, Text, Text)>()
+  for at, value in values {
+    id = "{301 + at}"
+    lines.extend([("num_ret", id, "1000"), ("map", id, value), ("map_cut_5", id, "0.5900")])
+  }
+
+  lines.extend([("runid", "all", "run"), ("map", "all", average)])
+  lines.map(((measure, id, value)) => "{measure.pad_end(22)}\t{id}\t{value}")
+}
+
+// Saves six scores of 0.4 for one method, and five of 0.5 for the other.
+fn write_uneven_runs(bm25: Str, dense: Str) {
+  write_file(bm25, evaluation_lines(["0.4000"; 6], "0.4000").join("\n"))
+  write_file(dense, evaluation_lines(["0.5000"; 5], "0.5000").join("\n"))
+}
+
+test "--measure draws a method for each file, under a title that names the measure" with scenarios {
+  bm25 = evaluation_lines(["0.4100", "0.3000", "0.1200", "0.5500", "0.2000", "0.3300"], "0.3183")
+  dense = evaluation_lines(["0.5200", "0.4700", "0.1500", "0.6000", "0.3800", "0.3400"], "0.4100")
+  table = "query,bm25.v2,dense\n301,.41,.52\n302,.3,.47\n303,.12,.15\n304,.55,.6\n305,.2,.38\n"
+    + "306,.33,.34\n"
+  with_tool(() => {
+    write_file("runs/bm25.v2.eval", bm25.join("\n"))
+    write_file("runs/dense.eval", "\r\n{dense.reversed().join("\r\n")}\r\n")
+    result = run_command("--measure map runs/dense.eval runs/bm25.v2.eval")
+    expect result.exit_code == 0 and result.stderr == ""
+    expect result.stdout.contains(">6–0–0<") and result.stdout.contains(">▲ p = 0.032<")
+    expect result == run_command("--title 'Methods by average rank on map'", input: table)
+  })
+}
+
+test "a query that one file doesn't list is left out, and files of one name go by their paths"
+    with scenarios {
+  with_tool(() => {
+    write_uneven_runs("bm25/eval.txt", "dense/eval.txt")
+    result = run_command("--measure map --title 'Dev set' bm25/eval.txt dense/eval.txt")
+    expect result.exit_code == 0
+    expect result.stderr == "tiebars: left out query 306, which lacks a score\n"
+    for part in [
+      "<title>Dev set<",
+      ">bm25/eval.txt<",
+      ">dense/eval.txt<",
+      "the same 5 queries.",
+      ">1 other query was left out",
+    ] {
+      expect result.stdout.contains(part)
+    }
+  })
+}
+
+test "--missing zero counts a query that one file doesn't list as 0" with scenarios {
+  with_tool(() => {
+    write_uneven_runs("bm25.eval", "dense.eval")
+    expect run_command("--measure map --missing zero --out p.svg bm25.eval dense.eval")
+      == CommandResult { stderr: "tiebars: counted 1 missing score of dense as 0\n" }
+    picture = read_file("p.svg") else panic("no picture was saved")
+    expect picture.contains("the same 6 queries.")
+    expect picture.contains(">1 missing score was counted as 0.<")
+
+    dense_row = picture.split_text("<g class='row'").get(1) else panic("the grid has no rows")
+    expect [">dense<", ">0.4167<", ">5–0–1<", ">p = 1.000<"].all(part => dense_row.contains(part))
+  })
+}
+
+test "a bad list of evaluation files exits with 2" with scenarios {
+  too_few = "--measure takes two or more files, one for each method, and - can't be among them"
+  (command, message): (Str, Str) = each(
+    (
+      "a.eval b.eval",
+      "a table is one file: to read each method's evaluation file, add --measure NAME",
+    ),
+    ("--measure map", too_few),
+    ("--measure map a.eval", too_few),
+    ("--measure map a.eval - b.eval", too_few),
+    ("--measure map a.eval b.eval a.eval", `"a.eval" is given twice`),
+    ("--measure map a.eval c.eval", `"c.eval": no such file or folder`),
+    ("--measure map a.eval b.eval --out a.eval", "--out is the input file"),
+    ("--measure map a.eval b.eval --out ./b.eval", "--out is the input file"),
+  )
+
+  // These begin as a picture does, so only being inputs keeps them from being replaced.
+  text = "<svg 1 0.5\nmap 1 0.5\n"
+  with_tool(() => {
+    write_file("a.eval", text)
+    write_file("b.eval", text)
+    expect run_command(command) == refused(2, message)
+    expect read_file("a.eval") == text and read_file("b.eval") == text
+  })
+}
+
+test "a bad evaluation file is named, and exits with 1 whatever --missing says" with scenarios {
+  missing = each(Missing.all)
+  (text, message): (Str, Str) = each(
+    ("map 1 0.5\n\nP_5 2\n", "line 3: expected 3 fields (measure, query id, value), but found 2"),
+    ("map 1 high\n", `line 1: the score isn't a finite number: "high"`),
+    ("map 1 0.5\nmap 2 0.3\nmap 1 0.5\n", `line 3: query "1" appears twice`),
+    (
+      "recip_rank 1 0.5\nrecip_rank 2 1.0\nP_5 2 0.2\nmap all 0.3\n",
+      `no query has a score for "map". Its measures per query are: P_5, recip_rank`,
+    ),
+    (
+      "map all 0.3\n",
+      `no query has a score for "map". It has no measures per query, which trec_eval -q would write`,
+    ),
+  )
+
+  with_tool(() => {
+    write_file("a.eval", "map 1 0.5\nmap 2 0.4\n")
+    write_file("runs/b.eval", text)
+    expect run_command("--measure map --missing {missing.name} a.eval runs/b.eval -o old.svg")
+      == refused(1, "runs/b.eval: {message}")
+    expect read_file("old.svg") == old_picture
+  })
+}

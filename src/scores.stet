@@ -132,6 +132,26 @@ fn refuse_negative(methods: [Text], rows: [Row]) {
 
 pub fn parse(text: Str, missing: Missing = :drop) -> Table { tabulate(parse_sheet(text), missing) }
 
+// Makes the table that has these columns, with a row for each query that any of them lists.
+pub fn from_columns(methods: [Text], columns: [Column], missing: Missing) -> Table {
+  tabulate(join_columns(methods, columns), missing)
+}
+
+fn join_columns(methods: [Text], columns: [Column]) -> Sheet {
+  var ids = Set<Text>()
+  for column in columns {
+    for id, _ in column {
+      if not is_id_of_averages(id) { ids.add(id) }
+    }
+  }
+
+  rows =
+    ids.keys().sorted().map(id => Row { id, cells: columns.map(column => cell_of(column, id)) })
+  Sheet { methods, rows, averages_rows: [] }
+}
+
+fn cell_of(column: Column, id: Str) -> Score? { try column.get(id) }
+
 const separators: List<csv.Separator> = [',', '\t', ';', '|']
 
 // Names and ids can mislead the guess. Only the table's own separator splits its scores into
