@@ -516,3 +516,75 @@ test "a bad evaluation file is named, and exits with 1 whatever --missing says" 
     expect read_file("old.svg") == old_picture
   })
 }
+
+table Listing | value: Str? | cell: Str {
+  low         | "0.2500"    | ".25"
+  unlisted    | none        | ""
+  high        | "0.7000"    | "0.7"
+  missing     | "NaN"       | "NA"
+  zero        | "0.0000"    | "0"
+  top         | "1.0000"    | "1"
+  minus_zero  | "-0.0000"   | "-0"
+  negative    | "-0.1000"   | "-.1"
+}
+
+const run_paths: List<Text> = ["runs/b.v2.eval", "a  z.txt", "more.runs/C"]
+
+// Writes each column to its evaluation file in any order, and returns the table that they make.
+fn write_drawn_runs(edit rng: random.Rng) -> Text {
+  // If most tables had a negative score, few would have their gaps filled in.
+  kinds = Listing.all.first_items(1 + rng.below(Listing.all.size))
+  var table = "query,b.v2,a  z,C\n"
+  var files: List<Text> = List.filled_by(3, _ => "runid all x\nP_5 0 0.2\nP_5 other 0.2\n")
+  for id in List.filled_by(rng.below(13), at => "{at * 7}") + ["all"] {
+    row = List.filled_by(3, _ => kinds[rng.below(kinds.size)])
+    if row.all(listing => listing is :unlisted) { continue }
+    table.add("{id},{row.map(listing => listing.cell).join(",")}\n")
+    for method, listing in row {
+      if listing.value is some(value) { files[method].add("\nmap\t{id} {value}") }
+    }
+  }
+
+  for method, path in run_paths {
+    var lines = files[method].lines()
+    rng.shuffle(edit lines)
+    write_file(path, lines.join("\n"))
+  }
+
+  table
+}
+
+test "evaluation files give the picture of their table, in any order of files and lines"
+    with scenarios {
+  with_tool(() => {
+    var rng = random.new(1), paths = run_paths, printed = ""
+    for seed in 0..150 {
+      table = write_drawn_runs(edit rng)
+      rng.shuffle(edit paths)
+      for missing in Missing.all {
+        options = "--missing {missing.name} --title T --shuffles 99 --seed {seed}"
+        from_table = run_command(options, input: table)
+        from_files = run_command("{options} --measure map '{paths.join("' '")}'")
+        expect from_files.exit_code == from_table.exit_code
+        expect from_files.stdout == from_table.stdout
+        if from_table.exit_code == 0 {
+          expect from_files.stderr.lines()
+            == from_table.stderr.lines().filter(line => not line.ends_with("a row of averages"))
+        }
+
+        printed.add(from_files.stderr)
+      }
+    }
+
+    // The drawn scores reach each way that a gap can end.
+    for outcome in [
+      "left out query",
+      "lacks a score\ntiebars: counted",
+      "would beat a negative score",
+      "no query has a score for every method",
+      `no query has a score for "map"`,
+    ] {
+      expect printed.contains(outcome)
+    }
+  })
+}

@@ -98,6 +98,43 @@ printf 'query,\377,b\nq1,1,2\n' > latin1
 expect_exit 1 "$PROGRAM" latin1
 expect_text err "isn't UTF-8"
 
+# Evaluation files may be anywhere, or be pipes, and --out may not name one by any link.
+mkdir runs
+printf 'map q1 0.4\nmap q2 0.5\n' > runs/BM25.eval
+printf 'map q2 0.3\nmap q1 0.6\n' > dense
+mkfifo Dense.eval
+timeout 20 cp dense Dense.eval &
+expect_exit 0 timeout 20 "$PROGRAM" --measure map --title 'Methods by average rank' \
+  "$PWD/runs/BM25.eval" Dense.eval
+wait $!
+diff picture.svg out
+ln -s dense soft.eval
+ln dense hard.eval
+for output in dense soft.eval hard.eval; do
+  expect_exit 2 "$PROGRAM" --measure map runs/BM25.eval dense --out $output
+  expect_text err '--out is the input file'
+done
+
+printf 'map \377 0.5\n' > latin1.eval
+expect_exit 1 "$PROGRAM" --measure map dense latin1.eval
+expect_text err "latin1.eval isn't UTF-8"
+
+# A dozen files of 200,000 queries give their table's picture. Method n lacks 100 (n - 1).
+seq 200000 > column00
+for method in $(seq -w 12); do
+  awk -v method="$method" 'BEGIN { srand(method + 0) } {
+    score = NR <= 100 * (method - 1) ? "" : sprintf("%.4f", rand())
+    print score > ("column" method)
+    if (score != "") printf "map\t%s\t%s\n", $1, score > ("runs/m" method ".eval")
+  }' column00
+done
+{ echo "query,$(seq -s , -f m%02g 12)"; paste -d , column??; } > joined
+expect_exit 0 "$PROGRAM" --missing zero --shuffles 1320 --title T joined --out joined.svg
+expect_exit 0 "$PROGRAM" --missing zero --shuffles 1320 --title T --measure map runs/m*.eval
+diff joined.svg out
+expect_text out 'the same 200,000 queries.'
+expect_text out '>6,600 missing scores were counted as 0.<'
+
 expect_exit 2 "$PROGRAM" missing
 expect_text err 'no such file or folder'
 
