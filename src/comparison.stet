@@ -149,6 +149,7 @@ pub fn compare(table: Table, settings: Settings) -> Comparison {
     result.settings == settings and result.left_out_count == table.left_out.size
   }
 
+  claim if succeeds { result.filled_count == table.filled_counts.sum() }
   claim if succeeds {
     places_each_method(table, result.standings)
       and has_true_records(table, result.standings, result.grid)

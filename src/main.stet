@@ -197,6 +197,10 @@ fn run(options: Options) {
     used.alpha == options.alpha and used.shuffles == options.shuffles and used.seed == options.seed
   }
 
+  // Missing scores are treated as was asked, whatever they're read from.
+  claim before scores.parse(_, used) { used == options.missing }
+  claim before scores.from_columns(_, _, used) { used == options.missing }
+
   // The picture goes where it was asked to.
   claim before io.save_or_print(destination, _) { destination == options.out?.path() }
 

@@ -13,6 +13,8 @@ pub fn Problem.message(self) -> Text {
 
 // The names are in the order of the paths.
 pub fn method_names(paths: [Text]) -> List<Text> {
+  claim if succeeds { result.size == paths.size and scores.are_distinct(result) }
+
   short = paths.map(path => scores.as_name(without_folders_or_extension(path)))
   if find_blank_or_repeated(short) is none { return short }
 

@@ -42,6 +42,9 @@ pub type Table {
   claim @methods.size >= 2 and @queries.size >= 1
   // Every method has a score on every query.
   claim every query in @queries { query.scores.size == @methods.size }
+  // No method is ranked on filled-in scores alone.
+  claim @filled_counts.size == @methods.size
+  claim every count in @filled_counts { count < @queries.size }
   // A row of averages is never a query, not even one that lacks a score.
   claim every query in @queries { not is_id_of_averages(query.id) }
   claim every id in @left_out { not is_id_of_averages(id) }
@@ -52,7 +55,7 @@ pub type Table {
     every earlier in 0..later { @queries[earlier].id < @queries[later].id }
   }
 
-spec fn are_distinct(names: [Text]) -> Bool {
+pub spec fn are_distinct(names: [Text]) -> Bool {
   every later in 0..names.size {
     every earlier in 0..later { names[earlier] != names[later] }
   }
@@ -95,14 +98,95 @@ pub fn Problem.message(self) -> Text {
   }
 }
 
+// This is kept apart from `Row.is_kept`, so that one slip can't change both.
+spec fn counts(row: Row, missing: Missing) -> Bool {
+  (any cell in row.cells { cell is not none })
+    and (missing is :zero or every cell in row.cells { cell is not none })
+}
+
+spec fn lacks_a_method(rows: [Row], method_count: Int) -> Bool {
+  require every row in rows { row.cells.size == method_count }
+
+  any method in 0..method_count {
+    every row in rows { row.cells[method] is none }
+  }
+}
+
+spec fn has_gap_and_negative(rows: [Row]) -> Bool {
+  (any row in rows { has_gap(row) }) and any row in rows { has_negative(row) }
+}
+
+spec fn has_gap(row: Row) -> Bool {
+  any cell in row.cells { cell is none }
+}
+
+spec fn has_negative(row: Row) -> Bool {
+  any cell in row.cells { cell is some(score) and score < 0.0 }
+}
+
 fn tabulate(take sheet: Sheet, missing: Missing) -> Table {
+  spec given = old sheet
+  spec counted = given.rows.filter(row => counts(row, missing))
+
+  // Each query that counts keeps its own scores, with a 0 in each gap, and the rest are left out.
+  claim if succeeds {
+    result.methods == given.methods
+      and result.queries.size == counted.size
+      and every at, row in counted {
+        result.queries[at].id == row.id and every method, cell in row.cells {
+          result.queries[at].scores[method] == (cell else 0.0)
+        }
+      }
+  }
+
+  claim if succeeds {
+    result.left_out == given.rows.filter(row => not counts(row, missing)).map(row => row.id)
+  }
+
+  // Each score that's filled in is counted, for its own method.
+  claim if succeeds {
+    every method, count in result.filled_counts {
+      count == counted.count(row => row.cells[method] is none)
+    }
+  }
+
+  // A method never wins a query that it had no score for.
+  claim if succeeds {
+    every at, row in counted {
+      every method, cell in row.cells {
+        scores = result.queries[at].scores
+        if cell is none {
+          every rival in scores { not (scores[method] > rival) }
+        }
+      }
+    }
+  }
+
+  // It only refuses a method with no score that counts, or a gap that could beat a negative score.
+  claim fails == (lacks_a_method(counted, given.methods.size) or has_gap_and_negative(counted))
+
   Sheet { methods, rows, averages_rows } = take sheet
   if rows.is_empty() { fail Problem.no_queries }
 
   left_out = rows.filter(row => not row.is_kept(missing)).map(row => row.id)
   kept = rows.filter(row => row.is_kept(missing))
+  prove identical(kept, counted)
   filled_counts: List<Size> =
     List.filled_by(methods.size, method => kept.count(row => row.cells[method] is none))
+
+  prove every method, count in filled_counts {
+    if count > 0 {
+      any row in kept { row.cells[method] is none and has_gap(row) }
+    }
+  }
+
+  prove every row in kept {
+    every method, cell in row.cells {
+      if cell is none { filled_counts[method] > 0 }
+    }
+  }
+
+  prove filled_counts.any(count => count > 0) == any row in kept { has_gap(row) }
 
   if missing is :zero and filled_counts.find(kept.size) is some(method) {
     fail Problem.no_scores(methods[method])
@@ -116,6 +200,8 @@ fn tabulate(take sheet: Sheet, missing: Missing) -> Table {
 }
 
 fn Row.is_kept(self, missing: Missing) -> Bool {
+  claim if @cells.size > 0 { result == counts(self, missing) }
+
   match missing {
     :drop => @cells.all(cell => cell is not none)
     :zero => @cells.any(cell => cell is not none)
@@ -123,6 +209,8 @@ fn Row.is_kept(self, missing: Missing) -> Bool {
 }
 
 fn refuse_negative(methods: [Text], rows: [Row]) {
+  claim fails == any row in rows { has_negative(row) }
+
   for row in rows {
     for method, cell in row.cells {
       if cell is some(score) and score < 0.0 { fail Problem.negative(row.id, methods[method]) }
@@ -134,20 +222,68 @@ pub fn parse(text: Str, missing: Missing = :drop) -> Table { tabulate(parse_shee
 
 // Makes the table that has these columns, with a row for each query that any of them lists.
 pub fn from_columns(methods: [Text], columns: [Column], missing: Missing) -> Table {
+  proved require methods.size == columns.size and methods.size >= 2 and are_distinct(methods)
+
   tabulate(join_columns(methods, columns), missing)
 }
 
 fn join_columns(methods: [Text], columns: [Column]) -> Sheet {
-  var ids = Set<Text>()
-  for column in columns {
-    for id, _ in column {
-      if not is_id_of_averages(id) { ids.add(id) }
+  proved require methods.size == columns.size and methods.size >= 2 and are_distinct(methods)
+  claim result.methods == methods
+
+  // The rows are the queries that any column lists, and each cell is from its own method's column.
+  claim every column in columns {
+    every id, _ in column {
+      is_id_of_averages(id) or any row in result.rows { row.id == id }
     }
   }
 
-  rows =
-    ids.keys().sorted().map(id => Row { id, cells: columns.map(column => cell_of(column, id)) })
+  claim every row in result.rows {
+    any column in columns { column.has(row.id) }
+  }
+
+  claim every row in result.rows {
+    every method, column in columns {
+      if column.get(row.id) is some(cell) {
+        row.cells[method] == cell
+      } else {
+        row.cells[method] is none
+      }
+    }
+  }
+
+  ids = listed_ids(columns)
+  rows = ids.map(id => Row { id, cells: columns.map(column => cell_of(column, id)) })
   Sheet { methods, rows, averages_rows: [] }
+}
+
+fn listed_ids(columns: [Column]) -> List<Text> {
+  claim every column in columns {
+    every id, _ in column { is_id_of_averages(id) or result.has(id) }
+  }
+
+  claim every id in result {
+    not is_id_of_averages(id) and any column in columns { column.has(id) }
+  }
+
+  claim every later in 0..result.size {
+    every earlier in 0..later { result[earlier] < result[later] }
+  }
+
+  var ids = Set<Text>()
+  for at, column in columns {
+    invariant every done in columns[..at] {
+      every id, _ in done { ids.has(id) }
+    }
+
+    invariant every id in ids {
+      any listing in columns { listing.has(id) }
+    }
+
+    for id, _ in column { ids.add(id) }
+  }
+
+  ids.keys().filter(id => not is_id_of_averages(id)).sorted()
 }
 
 fn cell_of(column: Column, id: Str) -> Score? { try column.get(id) }
@@ -182,6 +318,7 @@ fn parse_rows(text: Str, separator: csv.Separator) -> Sheet {
 
   var rows = List<Row>(), averages_rows = List<AveragesRow>(), seen = Set<Text>()
   while next_row(edit reader) {
+    invariant every earlier in rows { earlier.cells.size == methods.size }
     invariant every earlier in rows { seen.has(earlier.id) }
     invariant every later in 0..rows.size {
       every earlier in 0..later { rows[earlier].id != rows[later].id }
@@ -245,6 +382,7 @@ pub fn as_name(text: Str) -> Text { unicode.words(text).join(" ") }
 
 fn parse_scores(cells: [Text], methods: [Text], line: Int) -> List<Score?> {
   require cells.size == methods.size
+  claim if succeeds { result.size == cells.size }
 
   var scores = List<Score?>()
   for at, cell in cells {
