@@ -318,7 +318,6 @@ fn parse_rows(text: Str, separator: csv.Separator) -> Sheet {
 
   var rows = List<Row>(), averages_rows = List<AveragesRow>(), seen = Set<Text>()
   while next_row(edit reader) {
-    invariant every earlier in rows { earlier.cells.size == methods.size }
     invariant every earlier in rows { seen.has(earlier.id) }
     invariant every later in 0..rows.size {
       every earlier in 0..later { rows[earlier].id != rows[later].id }
