@@ -27,22 +27,16 @@
 - Tests are on the differences in score, so a pair's uncorrected p-value doesn't depend on which
   other methods were entered. A test can then favor a method whose average rank is worse, or the
   same, and the picture lists each pair where that happens.
-- With `--missing drop`, the default, a query that lacks a score is left out for every method, and
-  the picture says how many were.
-- `--missing zero` counts each missing score as 0, and standard error has each method's count, in
-  order of name. A query with no score at all is still left out, and a method with none is refused.
-- If a score needs filling in and any query's score is negative, the scores are refused. -0 isn't
-  negative. A row of averages is never filled in, and its scores don't count here.
-- `--measure NAME` takes two or more evaluation files, and neither `-` nor the same path twice.
-  Without it there's one table at most. The default title then ends with "on NAME".
-- An evaluation file's lines are blank, or have a measure, a query's id and a value, between spaces
-  or tabs. Only those of exactly NAME count, and their ids and values follow a table's rules, but
-  averages are left out in silence. A query that only other files list is a missing score.
-- An evaluation file has to be UTF-8 throughout. One with no query's score for NAME is refused, with
-  the measures that it has per query, or else advice to use `trec_eval -q`. If all its values for
-  NAME are missing, as NaN is, it's refused too, and NAME is among those measures.
-- A method is named by its file, without folders or last extension. If any such name is blank or any
-  two are the same, each is named by its path as typed. Spaces in either are read as in a header.
+- The picture says how many queries were left out, and then how many scores were filled in. Standard
+  error has the same order, with the methods' counts in order of name.
+- With `--missing zero`, -0 isn't negative, and a filled-in 0 ties with a real one. A row of averages
+  is never filled in, and its scores count neither as negative nor as a method's only ones.
+- The same path twice exits with 2, and so do several files without `--measure`.
+- Evaluation files are read in the order given, and the first fault is the one that's told. Each has
+  to be UTF-8 throughout, and a line of any measure has to have three fields.
+- An evaluation file with no measures per query gets advice to use `trec_eval -q`. If all its values
+  for NAME are missing, as NaN is, it's refused too, and NAME is among the measures that are listed.
+- A run of spaces in a file's name or path is one space in its method's name, as in a header.
 - The first row is always the header, and the first column always holds the ids, even if they look
   like scores.
 - Names and ids that only look alike are different. They're compared exactly, apart from spaces, so

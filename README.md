@@ -10,7 +10,16 @@ a grid of wins, ties and losses for every pair.
 
 The example's scores are made up. Its "LLM reranker" has the highest mean, but comes fourth by rank.
 
+It also reads each method's own evaluation file, as `trec_eval -q` writes it:
+
+    tmp/main --measure map examples/runs/bm25.eval examples/runs/dense.eval > /tmp/dropped.svg
+    tmp/main --measure map --missing zero examples/runs/bm25.eval examples/runs/dense.eval > /tmp/map.svg
+
+These are made up too. `dense` returned nothing for 3 of the 20 queries. It tests as better if those
+are left out, and isn't shown to differ once they count as 0.
+
 ## The input
+### A table
 A CSV or TSV file, with a header, a row for each query and a column for each method. Higher scores
 are better. The first row is always the header, and the first column always holds the queries' ids.
 **A table with no header loses a query, and one with no ids loses a method,** without any warning.
@@ -19,26 +28,55 @@ are better. The first row is always the header, and the first column always hold
     q1,0.41,0.55,0.52
     q2,0.30,0.30,0.47
 
-If a score is blank, NA, N/A or NaN, that query is left out for every method, and is named on
-standard error.
+A score is missing if it's blank, NA, N/A or NaN.
 
-A row of averages is left out too, and is named on standard error but not in the picture. It's any
+A row of averages is left out, and is named on standard error but not in the picture. It's any
 row whose id is blank, or is `all`, `mean`, `amean`, `average` or `avg` in any capitals. So a real
 query with such an id needs another, and any other row of totals must be removed.
 
+### Evaluation files
+`--measure NAME` takes two or more files, one for each method, and not `-`. Each line is blank, or
+has a measure, a query's id and a value, separated by spaces or tabs.
+
+    map     301   0.4100
+    P_10    301   0.6000
+    map     all   0.3183
+
+Only the lines whose measure is exactly NAME count. Their ids and values follow a table's rules,
+except that averages are left out in silence. The queries are those that any file lists for NAME,
+and where a file doesn't list one, that score is missing. A file with no query's score for NAME is
+refused, with a list of the measures that it has per query.
+
+A method's name is its file's, without folders or last extension, so `runs/bm25.v2.eval` gives
+`bm25.v2`. If that leaves any name blank or any two the same, each is named by its path as typed.
+
+### Missing scores
+With `--missing drop`, a query that lacks a score is left out for every method, and is named on
+standard error. **That rewards a method for failing,** since `trec_eval -q` omits the queries that
+it returned nothing for.
+
+With `--missing zero`, each missing score counts as 0. The picture says how many did, and standard
+error has each method's count. A query with no score at all is still left out, and a method with no
+score at all is refused. If a score needs filling in and any query's score is negative, the scores
+are refused, since a 0 would beat it.
+
+## Options
 | Option | Default | Meaning |
 |-|-|-|
+| `--measure` | none | Read this measure from evaluation files, in place of a table |
+| `--missing` | drop | `drop` a query that lacks a score, or count the score as `zero` |
 | `-o`, `--out` | standard output | Where to save the SVG |
-| `--title` | Methods by average rank | The heading |
+| `--title` | Methods by average rank | The heading. With `--measure`, the default ends with "on NAME" |
 | `--alpha` | 0.05 | The accepted chance of even one false difference among all the pairs |
 | `--shuffles` | 100000 | How many permutations each test draws |
 | `--seed` | 1 | Chooses the permutations |
 
-`--out` only replaces a file that's empty or begins with `<svg` or `<?xml`, and never the input file.
+`--out` only replaces a file that's empty or begins with `<svg` or `<?xml`, and never an input file.
 
-It exits with 1 for a bad table, 2 for a bad command, a file that it can't read or an `--out` that
-it won't replace, and 3 if it can't write the picture. On four cores, a dozen methods take a few
-hundredths of a second on 200 queries, and about 20 seconds on 200,000.
+It exits with 1 for a bad table or evaluation file, 2 for a bad command, a file that it can't read or
+an `--out` that it won't replace, and 3 if it can't write the picture. On four cores, a dozen methods
+take a few hundredths of a second on 200 queries, and about 20 seconds on 200,000. Evaluation files
+add about 6 seconds for each gigabyte.
 
 ## How it decides
 - Within each query, the highest score has rank 1, and equal scores share the average of their ranks.
@@ -49,11 +87,18 @@ hundredths of a second on 200 queries, and about 20 seconds on 200,000.
   stems fan out, so a bar joins just the stems that it crosses.
 
 ## What's proved, and what's only tested
-The proofs start from the table as it was read, and leave out how the picture is drawn from the
-results. For every table and every setting:
+The proofs start from the scores as they were read, and leave out how the picture is drawn from the
+results. For every table or set of evaluation files, and every setting:
 - **Queries.** Each one that's kept has as many scores as there are methods. No query's id or
   method's name appears twice. A row whose id marks it as averages is neither kept nor counted as
   lacking a score. Which ids do so is only tested.
+- **Joining files.** The queries are just those that some file lists, averages aside, and each score
+  stays with its own query and file. That each file gets its own name is only tested.
+- **Missing scores.** A query is kept just if it has every score, or with `--missing zero` any. Its
+  real scores are unchanged, and each missing one is 0 and is above no other score on that query.
+  Each method's count of those is exact, and the comparison has their total. Gaps have the scores
+  refused just if some method has none on any query that's kept, or if one needs filling in and
+  another is negative. That the picture and standard error show the counts is only tested.
 - **Ranks.** Each method is placed once, under its own name, with its total of ranks over all those
   queries. They're in order of that total, and so of average rank, and then of name.
 - **Records.** Each cell counts the queries that its row's method won, tied and lost against its
@@ -71,8 +116,9 @@ results. For every table and every setting:
 - **Lists.** Any two methods that didn't test as different share a bar or are listed as a tie, and
   no other pair is. A pair is listed as a reversal just when one method tested as better, and isn't
   ahead of the other on average rank.
-- **Settings.** The comparison uses the alpha, shuffles and seed that were read from the command. It
-  only refuses a table if the shuffles are too few to reach each pair's share of alpha.
+- **Settings.** The `--missing`, alpha, shuffles and seed that are used are those that were read from
+  the command. The comparison only refuses a table if the shuffles are too few to reach each pair's
+  share of alpha.
 - **Files.** No file is written but the one that `--out` names. If that's found to be an ordinary
   file, it's only replaced if it's empty or begins with `<svg` or `<?xml`, so long as no other
   program changes it meanwhile. Telling a file from a new name, a stream or a device is only tested.
@@ -89,11 +135,12 @@ Only tested:
   model, and sampled ones have to come within five standard errors. The model's p-values are only
   worked out for up to 7 methods and 70 queries in a picture, and for 500 queries in a single test.
 - That methods which are alike seldom test as different, over 200 random tables.
-- Reading the command and the table, including which queries are left out.
+- Reading the command, the table and the evaluation files, including which scores are missing.
+- That evaluation files give their table's picture byte for byte, in any order of files and lines.
 - The mean scores and when one is shown as zero, dividing a total of ranks into an average, and the
   warning about too few queries.
 - That neither the order of the rows and columns nor a row of averages changes the picture.
-- That a failed save leaves the old picture whole, and that `--out` refuses the input file and does
+- That a failed save leaves the old picture whole, and that `--out` refuses an input file and does
   replace a picture.
 - That scores which are saved there during a run are safe. A file that another program writes in the
   instant between the last look and the save isn't.

@@ -115,6 +115,16 @@ for output in dense soft.eval hard.eval; do
   expect_text err '--out is the input file'
 done
 
+# The README's example: leaving out the queries that dense failed on makes it look better.
+runs=$(dirname "$0")/../examples/runs
+expect_exit 0 "$PROGRAM" --measure map "$runs/bm25.eval" "$runs/dense.eval"
+expect_text out 'the same 17 queries.'
+grep -B 2 "class='better'" out > winner
+expect_text winner '>dense<'
+expect_exit 0 "$PROGRAM" --measure map --missing zero "$runs/bm25.eval" "$runs/dense.eval"
+expect_text out '>3 missing scores were counted as 0.<'
+expect_text out "class='bar'"
+
 printf 'map \377 0.5\n' > latin1.eval
 expect_exit 1 "$PROGRAM" --measure map dense latin1.eval
 expect_text err "latin1.eval isn't UTF-8"
