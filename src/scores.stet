@@ -166,8 +166,6 @@ fn tabulate(take sheet: Sheet, missing: Missing) -> Table {
   claim fails == (lacks_a_method(counted, given.methods.size) or has_gap_and_negative(counted))
 
   Sheet { methods, rows, averages_rows } = take sheet
-  if rows.is_empty() { fail Problem.no_queries }
-
   left_out = rows.filter(row => not row.is_kept(missing)).map(row => row.id)
   kept = rows.filter(row => row.is_kept(missing))
   prove identical(kept, counted)
@@ -345,6 +343,7 @@ fn parse_rows(text: Str, separator: csv.Separator) -> Sheet {
     }
   }
 
+  if rows.is_empty() { fail Problem.no_queries }
   rows.sort_by(row => row.id[..])
   Sheet { methods, rows, averages_rows }
 }

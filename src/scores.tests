@@ -228,3 +228,7 @@ test "a negative score is accepted where nothing is filled in, and -0 isn't nega
   expect parse("query,a,b\nq1,1,-1\nq2,1,\n", :drop).filled_counts == [0, 0]
   expect parse("query,a,b\nq1,1,2\nq2,-0.0,\nall,-1,NA\n", :zero).filled_counts == [0, 1]
 }
+
+test "a bad header is told of, even if another separator would read it as a table with no rows" {
+  expect parse("query\ta\t\tb;x\tc\td;x\n") fails Problem.unnamed_method(3)
+}
