@@ -1,19 +1,18 @@
 # Notes
 
 ## Open questions about the spec
-- **Is one file under two spellings "the same path twice"?** Paths are compared as typed, so `a.eval`
-  and `./a.eval` are two methods with the same scores, each named by its path.
-- **What if even the paths can't name the methods?** A picture shows any run of spaces as one, so a
-  table may not have a blank name, or two that differ only in their spaces. Where the methods would
-  be named by such paths, the command exits with 2.
+- **Should `--top` list the ties between two methods that aren't drawn?** Rule 2 covers any two
+  methods, and the ticket doesn't lift it, so they're listed. A close sweep of 30 has over a hundred,
+  which a slide doesn't need, so they go at the very foot of the picture, where they can be cropped.
 
 ## Rules that must always hold
 1. A bar never joins two methods that tested as different, even when they have the same average rank.
-2. Any two methods that didn't test as different share a bar, or else are listed as a tie.
+2. Any two methods that didn't test as different share a bar, or else are listed as a tie, even
+   if `--top` doesn't draw them.
 3. All methods are ranked on the same queries.
 4. Wins, ties and losses add up to that number of queries, for every pair.
 5. Making many comparisons doesn't crown a method by luck: a pair is only called different after
-   the correction for all the pairs.
+   the correction for all the pairs, including those that `--top` doesn't draw.
 6. The same scores and seed give the same picture, whatever the order of the rows and columns.
 7. Adding a row of averages to a table never changes its picture.
 8. `--out` never changes a file that has content and doesn't begin as a picture does. Standard output
@@ -22,6 +21,10 @@
    options, under the same title, whatever the order of the files and their lines.
 10. A score that's filled in never wins a query against a real one, and the picture says how many
     were filled in.
+11. The methods that `--top N` draws are the first N of the full picture, in the same order and at
+    the same average ranks.
+12. With N at least the number of methods, the picture and standard error are byte for byte those
+    without `--top`.
 
 ## Other rules
 - Tests are on the differences in score, so a pair's uncorrected p-value doesn't depend on which
@@ -31,7 +34,10 @@
   error has the same order, with the methods' counts in order of name.
 - With `--missing zero`, -0 isn't negative, and a filled-in 0 ties with a real one. A row of averages
   is never filled in, and its scores count neither as negative nor as a method's only ones.
-- The same path twice exits with 2, and so do several files without `--measure`.
+- The same path twice exits with 2, and so do several files without `--measure`. Paths are compared
+  as typed, so `a.eval` and `./a.eval` are two methods.
+- Where the methods would be named by paths that are blank, or differ only in their spaces, the
+  command exits with 2.
 - Evaluation files are read in the order given, and the first fault is the one that's told. Each has
   to be UTF-8 throughout, and a line of any measure has to have three fields.
 - An evaluation file with no measures per query gets advice to use `trec_eval -q`. If all its values
@@ -51,7 +57,11 @@
 - A mean is shown as 0.0000 if it's under a trillionth of that method's largest score on the queries
   that are kept, signs aside. Any other tiny mean keeps its digits, as in 2.000e-20.
 - Methods with the same average rank are placed in the order of their names.
-- The line covers just the whole ranks around the methods, so it needn't start at 1.
+- The line covers just the whole ranks around the methods that are drawn, so it needn't start at 1.
+  If they're all at one whole rank, it runs from the one before to the one after.
+- `--top` may cut between methods with the same average rank, by their names. N has no upper limit.
+- With `--top`, the warnings and the least `--shuffles` go by all the methods. Those that aren't drawn
+  are named on standard error once the picture is written, so not if the command fails.
 - A repeated query id or method name, a row of the wrong length and an infinite score are refused.
   A row of blank cells is skipped in silence. Semicolons and bars also work as separators.
 - A row of averages may be anywhere below the header, and may lack a score. It's checked as any
