@@ -8,7 +8,11 @@ import ./ranks { Record }
 import ./scores { Score, Table }
 
 pub type Alpha = Fraction where 0 < it < 1
-pub data Settings { alpha: Alpha, shuffles: Shuffles, seed: Int }
+
+// How many of the leading methods to draw.
+pub data Top { count: Int } where count >= 2
+
+pub data Settings { alpha: Alpha, shuffles: Shuffles, seed: Int, top: Top? = none }
 
 // `column` is the method's position in the table.
 pub data Standing { name: Text, column: Size, doubled_rank_total: Int, mean_score: F64 }
@@ -17,12 +21,16 @@ pub data Standing { name: Text, column: Size, doubled_rank_total: Int, mean_scor
 pub data Matchup { record: Record, p_value: Probability, verdict: Verdict }
 pub type Verdict = better | worse | not_shown_to_differ
 
+// Only the first `drawn_count` methods go on the number line and get bars. All else here is about
+// every method: the leaders were chosen by these same scores, so correcting for only their pairs
+// could crown one by luck.
 pub type Comparison {
   pub readonly settings: Settings,
   pub readonly query_count: Size,
   pub readonly left_out_count: Size,
   pub readonly filled_count: Int,
   pub readonly standings: List<Standing>,
+  pub readonly drawn_count: Size,
   pub readonly grid: List<List<Matchup>>,
   pub readonly bars: List<Bar>,
   pub readonly hidden_ties: List<(Int, Int)>,
@@ -52,9 +60,11 @@ pub type Comparison {
       if share_a_bar(@bars, a, b) { @grid[a][b].verdict is :not_shown_to_differ }
     }
   }
-  // Two methods only lack a bar if it would take in two that tested as different.
-  claim every first in 0..@grid.size {
-    every last in first + 1..@grid.size {
+  // Bars only take in methods that are drawn.
+  claim @drawn_count <= @standings.size and every bar in @bars { bar.last < @drawn_count }
+  // Two methods that are drawn only lack a bar if it would take in two that tested as different.
+  claim every first in 0..@drawn_count {
+    every last in first + 1..@drawn_count {
       share_a_bar(@bars, first, last) or any a in first..last {
         any b in a + 1..last + 1 { @grid[a][b].verdict is not :not_shown_to_differ }
       }
@@ -187,7 +197,8 @@ pub fn compare(table: Table, settings: Settings) -> Comparison {
   p_values = test_pairs(table, standings, settings)
   grid = fill_grid(table, standings, p_values, settings.alpha)
 
-  found = bars.find(count, (a, b) => grid[a][b].verdict is not :not_shown_to_differ)
+  drawn_count = if settings.top is some(top) { min(top.count, count) } else { count }
+  found = bars.find(drawn_count, (a, b) => grid[a][b].verdict is not :not_shown_to_differ)
   hidden_ties =
     bars.hidden_ties(count, found, (a, b) => grid[a][b].verdict is not :not_shown_to_differ)
   Comparison {
@@ -196,6 +207,7 @@ pub fn compare(table: Table, settings: Settings) -> Comparison {
     left_out_count: table.left_out.size,
     filled_count: table.filled_counts.sum(),
     standings,
+    drawn_count,
     grid,
     bars: found,
     hidden_ties,

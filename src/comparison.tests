@@ -80,3 +80,26 @@ test "methods that are alike test as different in about one trial in twenty, at 
 
   expect 1 <= false_alarms <= 15
 }
+
+fn compared_with_top(count: Int, text: Str) -> Comparison {
+  compare(scores.parse(text), Settings { ..usual, top: Top { count } })
+}
+
+test "bars stop at the last method that's drawn, and the ties beyond it are listed" {
+  result = compared_with_top(2, samples.table_text("d,c,b,a", [(3, "1,1,1,1")]))
+  expect result.drawn_count == 2 and result.bars == [Bar { first: 0, last: 1 }]
+  expect result.hidden_ties == [(0, 2), (0, 3), (1, 2), (1, 3), (2, 3)]
+}
+
+test "a bar that would keep only one of its methods becomes a listed tie" {
+  result = compared_with_top(2, samples.hidden_tie())
+  expect result.bars.is_empty() and result.hidden_ties == [(0, 2), (1, 2)]
+}
+
+// Six wins in six would be enough if the top two were the only pair.
+test "drawing fewer methods doesn't make two of them differ" {
+  text = samples.table_text("a,b,c", [(6, "3,2,1")])
+  result = compared_with_top(2, text)
+  expect result.bars == [Bar { first: 0, last: 1 }] and result.has_too_few_queries()
+  expect result.standings == compared(text).standings and result.grid == compared(text).grid
+}
