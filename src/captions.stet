@@ -4,7 +4,8 @@ import ./comparison { Comparison }
 
 pub fn summary(comparison: Comparison) -> Text {
   queries = comparison.query_count.with_noun("query", "queries")
-  "{comparison.standings.size} methods, ranked on the same {queries}. A bar joins methods that "
+  top = if comparison.outsiders().is_empty() { "" } else { "The top {comparison.drawn_count} of " }
+  "{top}{comparison.standings.size} methods, ranked on the same {queries}. A bar joins methods that "
     + "weren't shown to differ, which doesn't prove that they're equal."
 }
 

@@ -350,6 +350,10 @@ fn Matchup.mirrored(self) -> Matchup {
   }
 }
 
+// The methods that are drawn, and then those that aren't, each with the best first.
+pub fn Comparison.leaders(self) -> [Standing] { @standings[..@drawn_count] }
+pub fn Comparison.outsiders(self) -> [Standing] { @standings[@drawn_count..] }
+
 pub fn Comparison.average_rank(self, place: Size) -> F64 {
   F64(@standings[place].doubled_rank_total) / F64(2 * @query_count)
 }

@@ -21,11 +21,12 @@ table look(verdict: Verdict) -> (Str, Str) {
 }
 
 pub fn draw(comparison: Comparison) -> Block {
-  names = comparison.standings.map(standing => standing.name)
-  means = comparison.standings.map(standing => mean_text(standing.mean_score))
-  cell_texts = comparison.grid.flat_map(row => row.map(cell => record_text(cell.record)))
-  p_texts =
-    comparison.grid.flat_map(row => row.map(cell => p_text(cell, comparison.settings.alpha)))
+  count = comparison.drawn_count
+  rows = comparison.grid[..count].map(row => row[..count])
+  names = comparison.leaders().map(standing => standing.name)
+  means = comparison.leaders().map(standing => mean_text(standing.mean_score))
+  cell_texts = rows.flat_map(row => row.map(cell => record_text(cell.record)))
+  p_texts = rows.flat_map(row => row.map(cell => p_text(cell, comparison.settings.alpha)))
 
   name_width = drawing.widest(names, font_size)
   means_right = name_width + padding + drawing.widest(means + ["Mean"], font_size)
@@ -50,7 +51,7 @@ pub fn draw(comparison: Comparison) -> Block {
     )
   }
 
-  for place, row in comparison.grid {
+  for place, row in rows {
     y = top + place * row_height
     var cells = List<Html>()
     for rival, matchup in row {

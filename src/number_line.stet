@@ -18,12 +18,13 @@ const name_gap = 8
 data Scale { low: Int, high: Int, rank_width: Int }
 
 fn Scale.new(comparison: Comparison) -> Scale {
-  totals = comparison.standings.map(standing => standing.doubled_rank_total)
+  totals = comparison.leaders().map(standing => standing.doubled_rank_total)
   per_rank = 2 * comparison.query_count
   below = totals[0] / per_rank
   above = totals[totals.size - 1].ceil_div(per_rank)
 
-  // If every method is at the same whole rank, that's the middle one, which has room on both sides.
+  // Methods that are all at one whole rank can't be at the first or the last, so both sides have
+  // room.
   (low, high) = if below == above { (below - 1, above + 1) } else { (below, above) }
   Scale { low, high, rank_width: max(720 / (high - low), 32) }
 }
@@ -35,7 +36,7 @@ fn Scale.x(self, rank: F64) -> Int {
 }
 
 pub fn draw(comparison: Comparison) -> Block {
-  count = comparison.standings.size
+  count = comparison.drawn_count
   scale = Scale.new(comparison)
   marks = List.filled_by(count, place => scale.x(comparison.average_rank(place)))
   hung = stems.spread(marks)
@@ -64,7 +65,7 @@ pub fn draw(comparison: Comparison) -> Block {
     parts.push(draw_bar(bar, hung, fan_end_y + (row + 1) * bar_pitch))
   }
 
-  names = comparison.standings.map(standing => standing.name)
+  names = comparison.leaders().map(standing => standing.name)
   left = left_end - name_gap - drawing.widest(names[..left_count], name_size)
   right = right_end + name_gap + drawing.widest(names[left_count..], name_size)
   Block {

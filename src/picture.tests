@@ -1,9 +1,9 @@
-import ./comparison { Settings, compare }
+import ./comparison { Settings, Top, compare }
 import ./samples
 import ./scores
 
-fn drawn(text: Str) -> Text {
-  svg(compare(scores.parse(text), Settings { alpha: 0.05, shuffles: 4096, seed: 1 }), "Title")
+fn drawn(text: Str, top: Top? = none) -> Text {
+  svg(compare(scores.parse(text), Settings { alpha: 0.05, shuffles: 4096, seed: 1, top }), "Title")
 }
 
 test "draws each method at its average rank, and each bar" {
@@ -72,4 +72,25 @@ fn shown_means(text: Str) -> List<Text> {
 test "a mean of zero isn't shown as noise, and a tiny one keeps its digits" {
   expect shown_means("query,a,b\nq1,0.1,0.4\nq2,0.2,0.4\nq3,-0.3,0.4\n") == ["0.4000", "0.0000"]
   expect shown_means("query,a,b\nq1,1e-20,0.4\nq2,3e-20,0.4\n") == ["0.4000", "2.000e-20"]
+}
+
+test "the top methods are drawn alone, with the p-values that they have among all" {
+  picture = drawn(samples.table_text("weak,good,best", [(12, "1,2,3")]), Top { count: 2 })
+  expect picture.count("class='method'") == 2 and picture.count("class='row'") == 2
+  expect picture.count(">12–0–0<") == 1 and not picture.contains("weak")
+  expect picture.contains(">The top 2 of 3 methods, ranked on the same 12 queries. A bar joins")
+  expect picture.contains(">▲ p = 0.002<") and picture.contains("correction for 3")
+}
+
+test "a method that isn't drawn takes no room" {
+  short = drawn(samples.table_text("a,b,c", [(12, "3,2,1")]), Top { count: 2 })
+  long = drawn(samples.table_text("a,b,{"c".repeat(200)}", [(12, "3,2,-1e300")]), Top { count: 2 })
+  expect long == short
+}
+
+test "a leader's tie or reversal with a method that isn't drawn is still listed" {
+  expect drawn(samples.hidden_tie(), Top { count: 2 }).contains(">a ≈ wild<")
+
+  table = samples.table_text("best,often,big", [(20, "1,0.51,0.5"), (15, "1,0.1,0.9")])
+  expect drawn(table, Top { count: 2 }).contains(">big &gt; often<")
 }
