@@ -12,6 +12,20 @@ pub type Alpha = Fraction where 0 < it < 1
 // How many of the leading methods to draw.
 pub data Top { count: Int } where count >= 2
 
+pub Top is Shown {
+  fn text(self) -> Text { "{@count}" }
+}
+
+pub Top is FromText {
+  misfit = "has to be a whole number, at least 2"
+
+  // A number that's too large to hold draws every method, just as the largest size does.
+  fn read(text: Str) -> Top? {
+    count = try text.trim_prefix("+").bytes.parse_size_clamped()
+    if count >= 2 { Top { count } } else { none }
+  }
+}
+
 pub data Settings { alpha: Alpha, shuffles: Shuffles, seed: Int, top: Top? = none }
 
 // `column` is the method's position in the table.

@@ -4,7 +4,7 @@ import cli
 import csv
 import io
 import system { Disk }
-import ./comparison { Alpha, Settings, TooFewShuffles }
+import ./comparison { Alpha, Comparison, Settings, TooFewShuffles, Top }
 import ./evaluation
 import ./naming
 import ./permutation { Shuffles }
@@ -20,6 +20,7 @@ data Options {
   out: cli.FileOrDash?,          // save the picture here instead of printing it
   measure: Text?,                // read this measure from each method's evaluation file
   missing: Missing = :drop,      // drop a query that lacks a score, or count the score as 0
+  top: Top?,                     // draw only this many of the leading methods (at least 2)
   title: Text?,                  // the picture's heading, in place of "Methods by average rank"
   alpha: Alpha = 0.05,           // the accepted chance of even one false difference
   shuffles: Shuffles = 100_000,  // how many permutations each test draws
@@ -27,7 +28,11 @@ data Options {
 }
 
 Options is cli.Cli {
-  files as "FILE", out as "-o --out", measure as "--measure NAME", missing as "--missing"
+  files as "FILE",
+  out as "-o --out",
+  measure as "--measure NAME",
+  missing as "--missing",
+  top as "--top N"
 }
 
 data Failure { exit_code: u8, message: Text }
@@ -180,6 +185,13 @@ fn report_filled(table: scores.Table) {
   }
 }
 
+fn report_outsiders(compared: Comparison) {
+  for standing in compared.outsiders() {
+    name = system.unquoted_line(standing.name)
+    Log.line("tiebars: {name} is outside the top {compared.drawn_count}")
+  }
+}
+
 fn advice(shortage: TooFewShuffles) -> Text {
   pairs = shortage.pair_count.with_noun("pair", "pairs")
   needed = shortage.needed else return "--alpha is too small to share among {pairs} of methods"
@@ -194,7 +206,10 @@ fn default_title(measure: Str?) -> Text {
 fn run(options: Options) {
   // The methods are compared with the settings that were asked for.
   claim before comparison.compare(_, used) {
-    used.alpha == options.alpha and used.shuffles == options.shuffles and used.seed == options.seed
+    used.alpha == options.alpha
+      and used.shuffles == options.shuffles
+      and used.seed == options.seed
+      and used.top == options.top
   }
 
   // Missing scores are treated as was asked, whatever they're read from.
@@ -210,7 +225,13 @@ fn run(options: Options) {
   report_left_out(table)
   report_filled(table)
 
-  settings = Settings { alpha: options.alpha, shuffles: options.shuffles, seed: options.seed }
+  settings = Settings {
+    alpha: options.alpha,
+    shuffles: options.shuffles,
+    seed: options.seed,
+    top: options.top,
+  }
+
   compared = comparison.compare(table, settings) catch shortage {
     fail Failure { exit_code: bad_command, message: advice(shortage) }
   }
@@ -220,6 +241,7 @@ fn run(options: Options) {
   // Comparing can take minutes, and the file may have changed meanwhile.
   refuse_unless_replaceable(output)
   io.save_or_print(output, add => add(svg)) catch e { fail couldnt_write(e) }
+  report_outsiders(compared)
 }
 
 fn main() -> u8 {
