@@ -28,12 +28,23 @@ pub fn warnings(comparison: Comparison) -> List<Text> {
   found
 }
 
-pub fn hidden_ties(comparison: Comparison) -> List<Text> {
-  comparison.hidden_ties.map(((a, b)) => "{name(comparison, a)} ≈ {name(comparison, b)}")
+// A pair is leading if either of its methods is drawn.
+pub type Pairs = leading | outside
+
+fn pairs_of(comparison: Comparison, a: Int, b: Int) -> Pairs {
+  if min(a, b) < comparison.drawn_count { :leading } else { :outside }
 }
 
-pub fn reversals(comparison: Comparison) -> List<Text> {
-  comparison.reversals().map(((a, b)) => "{name(comparison, b)} > {name(comparison, a)}")
+pub fn hidden_ties(comparison: Comparison, pairs: Pairs) -> List<Text> {
+  comparison.hidden_ties
+    .filter(((a, b)) => pairs_of(comparison, a, b) == pairs)
+    .map(((a, b)) => "{name(comparison, a)} ≈ {name(comparison, b)}")
+}
+
+pub fn reversals(comparison: Comparison, pairs: Pairs) -> List<Text> {
+  comparison.reversals()
+    .filter(((a, b)) => pairs_of(comparison, a, b) == pairs)
+    .map(((a, b)) => "{name(comparison, b)} > {name(comparison, a)}")
 }
 
 // A name that may have right-to-left text goes between Unicode's isolate marks, or it could change

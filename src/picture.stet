@@ -1,7 +1,7 @@
 // Stacks the picture's parts into an SVG file.
 import markup
 import unicode/wrapping
-import ./captions
+import ./captions { Pairs }
 import ./comparison { Comparison }
 import ./drawing { Block, ink, muted, paper }
 import ./grid
@@ -28,33 +28,32 @@ pub fn svg(comparison: Comparison, title: Str) -> Text {
   }
 
   var sections: List<Block> = [stack(introduction, line_gap), centered(diagram, width)]
-  if not comparison.hidden_ties.is_empty() {
-    sections.push(
-      listing(
-        "Ties that the bars can't show",
-        "hidden-tie",
-        captions.hidden_ties(comparison),
-        width,
-      )
-    )
-  }
-
-  reversals = captions.reversals(comparison)
-  if not reversals.is_empty() {
-    sections.push(
-      listing(
-        "Tested as better on scores, though not ahead on average rank",
-        "reversal",
-        reversals,
-        width,
-      )
-    )
-  }
+  sections.append(listings(comparison, :leading, width))
 
   key = paragraph(captions.grid_key, muted, width)
   sections.push(stack([heading("Wins, ties and losses", 15), key, records], line_gap))
   sections.push(paragraph(captions.procedure(comparison), muted, width))
+
+  // These can be many, and say nothing of the leaders, so they go where they can be cropped off.
+  sections.append(listings(comparison, :outside, width))
   page(stack(sections, section_gap), title).xml()
+}
+
+fn listings(comparison: Comparison, pairs: Pairs, width: Int) -> List<Block> {
+  among = if pairs is :outside { ", outside the top {comparison.drawn_count}" } else { "" }
+  var found = List<Block>()
+  ties = captions.hidden_ties(comparison, pairs)
+  if not ties.is_empty() {
+    found.push(listing("Ties that the bars can't show{among}", "hidden-tie", ties, width))
+  }
+
+  reversals = captions.reversals(comparison, pairs)
+  if not reversals.is_empty() {
+    title = "Tested as better on scores, though not ahead on average rank{among}"
+    found.push(listing(title, "reversal", reversals, width))
+  }
+
+  found
 }
 
 fn heading(text: Str, size: Int) -> Block {

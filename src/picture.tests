@@ -94,3 +94,28 @@ test "a leader's tie or reversal with a method that isn't drawn is still listed"
   table = samples.table_text("best,often,big", [(20, "1,0.51,0.5"), (15, "1,0.1,0.9")])
   expect drawn(table, Top { count: 2 }).contains(">big &gt; often<")
 }
+
+// Returns the picture down to the end of its note on the tests, and then what's below that.
+fn split_at_foot(picture: Str) -> (Text, Text) {
+  (above, some(below)) = picture.cut_text("≤ 0.05.") else panic("the note is missing")
+  (above, below)
+}
+
+test "a tie between two methods that aren't drawn is listed at the foot" {
+  (above, below) = split_at_foot(drawn("query,a,b,c,d\nq,4,3,2,1\n", Top { count: 2 }))
+  expect above.count("class='hidden-tie'") == 4 and not above.contains("outside")
+  expect below.count("class='hidden-tie'") == 1 and below.contains(">c ≈ d<")
+  expect below.contains("show, outside the top 2<")
+}
+
+test "a reversal goes to the foot only if neither of its methods is drawn" {
+  table = samples.table_text("a,b,c,d", [(15, "2,1,0.51,0.5"), (15, "2,1,0.1,0.9")])
+  (above, below) = split_at_foot(drawn(table, Top { count: 2 }))
+  expect not above.contains("class='reversal'") and below.contains(">d &gt; c<")
+
+  // The cut falls between c and d, which have the same average rank, whichever is the better.
+  for scores in [table, table.replace("c,d", "d,c")] {
+    (upper, lower) = split_at_foot(drawn(scores, Top { count: 3 }))
+    expect upper.count("class='reversal'") == 1 and not lower.contains("class='reversal'")
+  }
+}
