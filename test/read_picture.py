@@ -17,6 +17,7 @@ SHUFFLES = 100_000  # the default
 TIES = "Ties that the bars can't show"
 REVERSALS = "Tested as better on scores, though not ahead on average rank"
 GRID = "Wins, ties and losses"
+OUTSIDE = ", outside the top"
 seen = Counter()  # The cases that the trials reached.
 Cell = namedtuple("Cell", "record p verdict")
 
@@ -91,8 +92,8 @@ def read_lead(page, lead):
     return name.text, float(label.text)
 
 
-def check_line(page, scores):
-    """Returns each method's stem, from left to right."""
+def check_line(page, ranks):
+    """`ranks` has the methods that should be drawn. Returns each one's stem, from left to right."""
     ticks = [(float(tick.text), tick.anchor[0]) for tick in page.all("text", "tick")]
     (low, low_x), (high, high_x) = ticks[0], ticks[-1]
     line = only([line.box for line in page.all("line") if line.box.top == line.box.bottom])
@@ -104,15 +105,15 @@ def check_line(page, scores):
     tick_marks = [mark.box.left for mark in page.all("line") if mark.box.left == mark.box.right]
     assert all(is_at(x, rank) and x in tick_marks for rank, x in ticks)
 
-    ranks, stems = average_ranks(scores), {}
+    stems = {}
     leads = sorted(page.all("polyline"), key=lambda lead: lead.points[1])
     for lead in leads:
         name, label = read_lead(page, lead)
         assert abs(label - ranks[name]) < 0.00501 and low <= ranks[name] <= high
         assert is_at(lead.points[0][0], ranks[name]) and lead.points[0][1] == line.top
         stems[name] = segments(lead)[0]
-    assert len(leads) == len(scores)
-    assert list(stems) == sorted(scores, key=lambda name: (ranks[name], name))
+    assert len(leads) == len(ranks)
+    assert list(stems) == sorted(ranks, key=lambda name: (ranks[name], name))
 
     # The line covers just the whole ranks around the methods.
     around = floor(min(ranks.values())), ceil(max(ranks.values()))
@@ -183,10 +184,10 @@ def check_p_value(cell, alpha, p_range):
 
 
 def check_grid(page, scores, order, alpha, p_ranges):
-    """Returns the verdict that's shown for each pair."""
+    """Returns the Cell that's shown for each pair."""
     means, cells = read_grid(page, order)
-    for name, own in scores.items():
-        assert abs(means[name] - sum(own) / len(own) / 10) < 0.0000501
+    for name in order:
+        assert abs(means[name] - sum(scores[name]) / len(scores[name]) / 10) < 0.0000501
     for (a, b), cell in cells.items():
         signs = Counter((x > y) - (x < y) for x, y in zip(scores[a], scores[b]))
         assert cell.record == f"{signs[1]}–{signs[0]}–{signs[-1]}"
@@ -194,21 +195,22 @@ def check_grid(page, scores, order, alpha, p_ranges):
         if cell.verdict != "tie":
             assert cell.verdict == ("better" if sum(scores[a]) > sum(scores[b]) else "worse")
         check_p_value(cell, alpha, p_ranges and p_ranges[a, b])
-    return {pair: cell.verdict for pair, cell in cells.items()}
+    return cells
 
 
 def read_list(page, heading):
-    """Returns the items between this heading and the next."""
-    headings = [text for text in page.texts if text.text in (TIES, REVERSALS, GRID)]
-    for this, following in pairwise(sorted(headings, key=lambda text: text.box.top)):
+    """Returns the items between this heading and the next, or else the foot of the page."""
+    headings = [text for text in page.texts if text.text.startswith((TIES, REVERSALS, GRID))]
+    headings.sort(key=lambda text: text.box.top)
+    for this, end in zip(headings, [text.box.top for text in headings[1:]] + [page.box.bottom]):
         if this.text == heading:
-            return sorted(text.text for text in page.texts
-                          if this.box.bottom < text.box.top < following.box.top)
+            return sorted(text.text for text in page.texts if this.box.bottom < text.box.top < end)
     return []
 
 
 def check_bars(page, stems, ranks, verdicts):
-    pairs = list(combinations(stems, 2))
+    """`ranks` and `verdicts` have every method, drawn or not, and `ranks` has the best first."""
+    pairs = list(combinations(ranks, 2))
     ties = {pair for pair in pairs if verdicts[pair] == "tie"}
     bars = page.all("rect", "bar")
     runs = [[name for name, stem in stems.items() if bar.box.touches(stem)] for bar in bars]
@@ -234,11 +236,18 @@ def check_bars(page, stems, ranks, verdicts):
         rivets = [dot.anchor[0] for dot in page.all("circle") if bar.box.touches(dot.box)]
         assert len(run) >= 2 and sorted(rivets) == [stems[name].left for name in run]
 
-    listed, reversals = read_list(page, TIES), read_list(page, REVERSALS)
-    assert listed == sorted(f"{a} ≈ {b}" for a, b in ties - joined)
-    assert reversals == sorted(f"{a} > {b}" for (a, b), verdict in verdicts.items()
-                               if verdict == "better" and ranks[a] >= ranks[b])
-    seen.update({"bars": len(joined), "hidden ties": len(listed), "reversals": len(reversals)})
+    # Every other tie is listed, and every reversal, apart from the rest if neither method is drawn.
+    seen["bars"] += len(joined)
+    reversals = [(a, b) for (a, b), verdict in verdicts.items()
+                 if verdict == "better" and ranks[a] >= ranks[b]]
+    for case, heading, sign, due in [("hidden ties", TIES, "≈", ties - joined),
+                                     ("reversals", REVERSALS, ">", reversals)]:
+        both, one, neither = ([f"{a} {sign} {b}" for a, b in due if (a in stems) + (b in stems) == n]
+                              for n in (2, 1, 0))
+        assert read_list(page, heading) == sorted(both + one)
+        assert read_list(page, f"{heading}{OUTSIDE} {len(stems)}") == sorted(neither)
+        seen.update({case: len(both), f"{case} across the cut": len(one),
+                     f"{case} outside the top": len(neither)})
 
 
 def check_legible(page):
@@ -256,10 +265,12 @@ def check_legible(page):
             assert not under.tag == over.tag == "rect", (under, over)
 
 
-def check_captions(page, scores, left_out, filled, alpha, seed):
+def check_captions(page, scores, drawn, left_out, filled, alpha, seed):
     methods, queries, words = len(scores), len(next(iter(scores.values()))), page.words()
     pairs = methods * (methods - 1) // 2
-    assert f"{methods} methods, ranked on the same {queries:,} quer" in words
+    top = f"The top {drawn} of " if drawn < methods else ""
+    assert f"{top}{methods} methods, ranked on the same {queries:,} quer" in words
+    assert ("The top" in words) == (drawn < methods)
     assert re.findall(r"(\d+) other quer", words) == ([str(left_out)] if left_out else [])
     were = "score was" if filled == 1 else "scores were"
     assert re.findall(r"\S+ missing \w+ \w+ counted as 0\.", words) == (
@@ -267,21 +278,34 @@ def check_captions(page, scores, left_out, filled, alpha, seed):
     seen.update({"one filled score": filled == 1, "filled and left out": filled > 1 and left_out > 0})
     assert ("too few queries" in words) == (Fraction(2, 2 ** queries) * pairs > Fraction(alpha))
     assert f"{SHUFFLES:,} shuffles and seed {seed}." in words
-    assert f"correction for {pairs:,} pair" in words and words.endswith(f"if p ≤ {alpha}.")
+    above_foot = re.split(f" (?:{TIES}|{REVERSALS}){OUTSIDE}", words)[0] if top else words
+    assert f"correction for {pairs:,} pair" in words and above_foot.endswith(f"if p ≤ {alpha}.")
 
 
-def check(columns, *options, alpha="0.05", seed=1, missing="drop", has_p_model=True):
+def check(columns, *options, alpha="0.05", seed=1, missing="drop", has_p_model=True, tops=()):
+    """Checks the full picture, and then the one for each N of `--top` in `tops`."""
     rows = list(zip(*columns.values()))
     kept = [row for row in rows if row.count(None) < (len(row) if missing == "zero" else 1)]
     filled = sum(row.count(None) for row in kept)
     scores = {name: [s or 0 for s in own] for name, own in zip(columns, zip(*kept))}
-    page = Page(draw(columns, f"--alpha={alpha}", f"--seed={seed}", f"--missing={missing}", *options))
-    check_legible(page)
-    check_captions(page, scores, len(rows) - len(kept), filled, alpha, seed)
-    stems = check_line(page, scores)
+    ranks = dict(sorted(average_ranks(scores).items(), key=lambda item: item[::-1]))
     p_ranges = corrected_p_ranges(scores) if has_p_model else None
-    verdicts = check_grid(page, scores, list(stems), alpha, p_ranges)
-    check_bars(page, stems, average_ranks(scores), verdicts)
+
+    def check_picture(drawn, *top):
+        page = Page(draw(columns, f"--alpha={alpha}", f"--seed={seed}", f"--missing={missing}",
+                         *options, *top))
+        check_legible(page)
+        check_captions(page, scores, drawn, len(rows) - len(kept), filled, alpha, seed)
+        stems = check_line(page, dict(list(ranks.items())[:drawn]))
+        return page, stems, check_grid(page, scores, list(stems), alpha, p_ranges)
+
+    page, stems, all_cells = check_picture(len(scores))
+    verdicts = {pair: cell.verdict for pair, cell in all_cells.items()}
+    check_bars(page, stems, ranks, verdicts)
+    for top in tops:
+        page, stems, cells = check_picture(top, f"--top={top}")
+        assert cells.items() <= all_cells.items()
+        check_bars(page, stems, ranks, verdicts)
 
 
 def random_columns(rng, methods, queries):
@@ -330,7 +354,18 @@ for _ in range(60):
     check({name: own[:1] + [None if rng.random() < rate else s for s in own[1:]]
            for name, own in columns.items()}, missing="zero")
 
+# Only the leaders, cut at every place, and then those of a whole sweep.
+for seed in range(60):
+    methods = rng.randint(3, 7)
+    check(random_columns(rng, methods, rng.choice([1, 8, 12, 30])), alpha=rng.choice(["0.05", "0.9"]),
+          seed=seed, missing=rng.choice(["drop", "zero"]), tops=range(2, methods))
+check(random_columns(rng, 30, 200), has_p_model=False, tops=[2, 5, 29])
+
+# The leaders share a whole rank, and so does the first method that's left out.
+check({"c": [2], "b": [2], "a": [2], "d": [1]}, tops=[2, 3])
+
 for case in ["bars", "overlapping bars", "hidden ties", "reversals", "equal ranks",
              "level headings", "slanted headings", "sampled p-values", "one filled score",
-             "filled and left out"]:
+             "filled and left out", "hidden ties across the cut", "hidden ties outside the top",
+             "reversals across the cut", "reversals outside the top"]:
     assert seen[case], case
