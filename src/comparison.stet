@@ -173,6 +173,19 @@ pub fn compare(table: Table, settings: Settings) -> Comparison {
     result.settings == settings and result.left_out_count == table.left_out.size
   }
 
+  // As many methods are drawn as were asked for, or else all of them.
+  claim if succeeds {
+    result.drawn_count
+      == if settings.top is some(top) and top.count < table.methods.size {
+        top.count
+      } else {
+        table.methods.size
+      }
+  }
+
+  // No setting changes a method's place, average rank or mean.
+  claim if succeeds { identical(result.standings, rank(table)) }
+
   claim if succeeds { result.filled_count == table.filled_counts.sum() }
   claim if succeeds {
     places_each_method(table, result.standings)
@@ -364,9 +377,24 @@ fn Matchup.mirrored(self) -> Matchup {
   }
 }
 
-// The methods that are drawn, and then those that aren't, each with the best first.
-pub fn Comparison.leaders(self) -> [Standing] { @standings[..@drawn_count] }
-pub fn Comparison.outsiders(self) -> [Standing] { @standings[@drawn_count..] }
+// The methods that are drawn, with the best first.
+pub fn Comparison.leaders(self) -> [Standing] {
+  claim result.size == @drawn_count
+  claim every place, leader in result { identical(leader, @standings[place]) }
+
+  @standings[..@drawn_count]
+}
+
+// The methods that aren't drawn, with the best first.
+pub fn Comparison.outsiders(self) -> [Standing] {
+  // No method goes unmentioned, and none is left out in favor of one with a worse average rank.
+  claim @leaders().size + result.size == @standings.size
+  claim every outsider in result {
+    every leader in @leaders() { leader.doubled_rank_total <= outsider.doubled_rank_total }
+  }
+
+  @standings[@drawn_count..]
+}
 
 pub fn Comparison.average_rank(self, place: Size) -> F64 {
   F64(@standings[place].doubled_rank_total) / F64(2 * @query_count)
