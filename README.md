@@ -10,6 +10,13 @@ a grid of wins, ties and losses for every pair.
 
 The example's scores are made up. Its "LLM reranker" has the highest mean, but comes fourth by rank.
 
+To draw only the leaders:
+
+    tmp/main --top 5 examples/ndcg.csv > /tmp/top5.svg
+
+That has the top 5 of the 12 methods. Standard error names the other seven, best first, beginning
+with `tiebars: docT5query is outside the top 5`.
+
 It also reads each method's own evaluation file, as `trec_eval -q` writes it:
 
     tmp/main --measure map examples/runs/bm25.eval examples/runs/dense.eval > /tmp/dropped.svg
@@ -65,6 +72,7 @@ are refused, since a 0 would beat it.
 |-|-|-|
 | `--measure` | none | Read this measure from evaluation files, in place of a table |
 | `--missing` | drop | `drop` a query that lacks a score, or count the score as `zero` |
+| `--top` | all | Draw only this many of the leading methods. It's a whole number, at least 2 |
 | `-o`, `--out` | standard output | Where to save the SVG |
 | `--title` | Methods by average rank | The heading. With `--measure`, the default ends with "on NAME" |
 | `--alpha` | 0.05 | The accepted chance of even one false difference among all the pairs |
@@ -85,6 +93,11 @@ add about 6 seconds for each gigabyte.
 - Holm's method corrects the p-values, and a pair differs if its corrected one is at most `--alpha`.
 - A bar covers each longest run of neighbors in which no two differ. Where methods are close, their
   stems fan out, so a bar joins just the stems that it crosses.
+- `--top N` puts the first N methods on the line and in the grid, by average rank and then by name.
+  Every method is still ranked and tested, so it takes as long, and the leaders keep their average
+  ranks, means, records and corrected p-values.
+- With `--top`, the lists still cover every pair, so a leader's tie with a method that isn't drawn
+  is listed. Pairs with neither method drawn go at the foot of the picture, where they can be cropped.
 
 ## What's proved, and what's only tested
 The proofs start from the scores as they were read, and leave out how the picture is drawn from the
@@ -101,6 +114,9 @@ results. For every table or set of evaluation files, and every setting:
   another is negative. That the picture and standard error show the counts is only tested.
 - **Ranks.** Each method is placed once, under its own name, with its total of ranks over all those
   queries. They're in order of that total, and so of average rank, and then of name.
+- **Leaders.** The methods to draw are the first N in that order, or all of them if there are no more
+  than N. No method's place, total of ranks or mean depends on `--top`, and the records, p-values,
+  verdicts and lists below take in every method, drawn or not.
 - **Records.** Each cell counts the queries that its row's method won, tied and lost against its
   column's, and those add up to the number of queries.
 - **P-values.** Each pair gets the result of the test on its own two methods' scores, with Holm's
@@ -110,15 +126,15 @@ results. For every table or set of evaluation files, and every setting:
   has a chance of at most alpha rests on the test.
 - **Verdicts.** A pair differs just when its corrected p-value is at most alpha, and the better
   method is the one that the test favors. The grid's lower half mirrors its upper half.
-- **Bars.** A bar never joins two methods that tested as different. Two methods only lack a bar if
-  it would take in two that did. The ends that are worked out for a bar take in its own methods'
-  stems, and are at least 10 pixels from all the others.
+- **Bars.** A bar never joins two methods that tested as different, and only takes in those that
+  are drawn. Two of those only lack a bar if it would take in two that differ. The ends that are
+  worked out for a bar take in its own methods' stems, and are at least 10 pixels from all the others.
 - **Lists.** Any two methods that didn't test as different share a bar or are listed as a tie, and
   no other pair is. A pair is listed as a reversal just when one method tested as better, and isn't
   ahead of the other on average rank.
-- **Settings.** The `--missing`, alpha, shuffles and seed that are used are those that were read from
-  the command. The comparison only refuses a table if the shuffles are too few to reach each pair's
-  share of alpha.
+- **Settings.** The `--missing`, `--top`, alpha, shuffles and seed that are used are those that were
+  read from the command. The comparison only refuses a table if the shuffles are too few to reach
+  each pair's share of alpha.
 - **Files.** No file is written but the one that `--out` names. If that's found to be an ordinary
   file, it's only replaced if it's empty or begins with `<svg` or `<?xml`, so long as no other
   program changes it meanwhile. Telling a file from a new name, a stream or a device is only tested.
@@ -136,6 +152,9 @@ Only tested:
   worked out for up to 7 methods and 70 queries in a picture, and for 500 queries in a single test.
 - That methods which are alike seldom test as different, over 200 random tables.
 - Reading the command, the table and the evaluation files, including which scores are missing.
+- That the picture with `--top` has just the leaders on its line and in its grid, and each listed pair
+  in the right list. That standard error names the other methods, and that an N which leaves none out
+  changes no byte.
 - That evaluation files give their table's picture byte for byte, in any order of files and lines.
 - The mean scores and when one is shown as zero, dividing a total of ranks into an average, and the
   warning about too few queries.

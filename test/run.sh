@@ -125,6 +125,13 @@ expect_exit 0 "$PROGRAM" --measure map --missing zero "$runs/bm25.eval" "$runs/d
 expect_text out '>3 missing scores were counted as 0.<'
 expect_text out "class='bar'"
 
+# The README's example of --top.
+expect_exit 0 "$PROGRAM" --top 5 "$runs/../ndcg.csv"
+expect_text out '>The top 5 of 12 methods, ranked on the same 200 queries.'
+[ "$(grep -c "class='method'" out)" = 5 ]
+printf 'tiebars: %s is outside the top 5\n' \
+  docT5query ANCE DPR 'BM25 + RM3' BM25 'Query likelihood' TF-IDF | diff - err
+
 printf 'map \377 0.5\n' > latin1.eval
 expect_exit 1 "$PROGRAM" --measure map dense latin1.eval
 expect_text err "latin1.eval isn't UTF-8"
@@ -143,6 +150,9 @@ expect_exit 0 "$PROGRAM" --missing zero --shuffles 1320 --title T joined --out j
 expect_exit 0 "$PROGRAM" --missing zero --shuffles 1320 --title T --measure map runs/m*.eval
 diff joined.svg out
 expect_text out 'the same 200,000 queries.'
+expect_text out '>6,600 missing scores were counted as 0.<'
+expect_exit 0 "$PROGRAM" --missing zero --shuffles 1320 --top 5 --measure map runs/m*.eval
+expect_text out '>The top 5 of 12 methods, ranked on the same 200,000 queries.'
 expect_text out '>6,600 missing scores were counted as 0.<'
 
 expect_exit 2 "$PROGRAM" missing
