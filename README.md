@@ -100,44 +100,46 @@ add about 6 seconds for each gigabyte.
   is listed. Pairs with neither method drawn go at the foot of the picture, where they can be cropped.
 
 ## What's proved, and what's only tested
-The proofs start from the scores as they were read, and leave out how the picture is drawn from the
-results. For every table or set of evaluation files, and every setting:
-- **Queries.** Each one that's kept has as many scores as there are methods. No query's id or
-  method's name appears twice. A row whose id marks it as averages is neither kept nor counted as
-  lacking a score. Which ids do so is only tested.
-- **Joining files.** The queries are just those that some file lists, averages aside, and each score
-  stays with its own query and file. That each file gets its own name is only tested.
-- **Missing scores.** A query is kept just if it has every score, or with `--missing zero` any. Its
-  real scores are unchanged, and each missing one is 0 and is above no other score on that query.
-  Each method's count of those is exact, and the comparison has their total. Gaps have the scores
-  refused just if some method has none on any query that's kept, or if one needs filling in and
-  another is negative. That the picture and standard error show the counts is only tested.
-- **Ranks.** Each method is placed once, under its own name, with its total of ranks over all those
-  queries. They're in order of that total, and so of average rank, and then of name.
-- **Leaders.** The methods to draw are the first N in that order, or all of them if there are no more
-  than N. No method's place, total of ranks or mean depends on `--top`, and the records, p-values,
-  verdicts and lists below take in every method, drawn or not.
+The proofs cover the steps from the scores to the results. **Reading the input, the permutation test
+itself, and showing the results in the SVG and on standard error are only tested.** So a rule below
+about bars or lists is proved of what's worked out, and tests check that the picture shows it.
+
+Proved, for every table or set of evaluation files, and every setting:
+- **Queries.** Each query that's kept has a score for every method. No query's id or method's name
+  appears twice. A row of averages never counts as a query, not even as one that lacks a score.
+  Recognizing such a row by its id is only tested.
+- **Joining files.** The queries are exactly those that any file lists, apart from averages. Each
+  score stays with its own query and file. That each file gets the right name is only tested.
+- **Missing scores.** `--missing drop` keeps exactly the queries that have every score, and
+  `--missing zero` those that have at least one. Real scores are unchanged. A score that's filled in
+  is 0, and never beats another on its query. The counts of those are exact, by method and in total.
+- **Refusing missing scores.** The input is refused for its missing scores in exactly two cases: a
+  method has no score on any query that's kept, or one score needs filling in and another is negative.
+- **Ranks.** Each method is placed once, under its own name, by the total of its ranks on all the
+  queries that are kept. That's the order of average rank. Equal totals go in order of name.
+- **Leaders.** `--top N` picks the first N in that order, or all if there are fewer. It changes no
+  method's place, total of ranks or mean. The records, p-values, verdicts and lists still cover every
+  method, drawn or not.
 - **Records.** Each cell counts the queries that its row's method won, tied and lost against its
   column's, and those add up to the number of queries.
-- **P-values.** Each pair gets the result of the test on its own two methods' scores, with Holm's
-  correction for all the pairs. What the test returns is only tested.
-- **The correction** is exactly Holm's, and never lowers a p-value. If n pairs are truly alike, none
-  of them is called different unless one has an uncorrected p-value of at most alpha / n. That this
-  has a chance of at most alpha rests on the test.
-- **Verdicts.** A pair differs just when its corrected p-value is at most alpha, and the better
+- **P-values.** Each pair is tested on its own two methods' scores. Its p-value then gets exactly
+  Holm's correction for all the pairs, which never lowers it.
+- **Luck.** If n pairs are truly alike, none of them is called different unless one has an
+  uncorrected p-value of at most alpha / n. If the test is right, the chance of that is at most alpha.
+- **Verdicts.** A pair differs exactly when its corrected p-value is at most alpha, and the better
   method is the one that the test favors. The grid's lower half mirrors its upper half.
-- **Bars.** A bar never joins two methods that tested as different, and only takes in those that
-  are drawn. Two of those only lack a bar if it would take in two that differ. The ends that are
-  worked out for a bar take in its own methods' stems, and are at least 10 pixels from all the others.
-- **Lists.** Any two methods that didn't test as different share a bar or are listed as a tie, and
-  no other pair is. A pair is listed as a reversal just when one method tested as better, and isn't
-  ahead of the other on average rank.
-- **Settings.** The `--missing`, `--top`, alpha, shuffles and seed that are used are those that were
-  read from the command. The comparison only refuses a table if the shuffles are too few to reach
-  each pair's share of alpha.
-- **Files.** No file is written but the one that `--out` names. If that's found to be an ordinary
-  file, it's only replaced if it's empty or begins with `<svg` or `<?xml`, so long as no other
-  program changes it meanwhile. Telling a file from a new name, a stream or a device is only tested.
+- **Bars.** A bar never joins two methods that tested as different, or one that isn't drawn. Any two
+  methods that are drawn share a bar, unless that bar would also join two that differ. A bar crosses
+  its own methods' stems, and stays at least 10 pixels from all the others.
+- **Lists.** A pair is listed as a tie exactly when it didn't test as different and shares no bar.
+  It's in the other list exactly when one method tested as better, but isn't ahead on average rank.
+- **Settings.** `--missing`, `--top`, `--alpha`, `--shuffles` and `--seed` are passed on as they were
+  read. Once the queries are chosen, the comparison only refuses to run if there are too few shuffles
+  for a p-value as small as alpha divided by the number of pairs.
+- **Files.** No file is written but the one that `--out` names. An ordinary file is only replaced if
+  it's empty or begins with `<svg` or `<?xml`, so long as no other program changes it meanwhile.
+  **Any XML file that begins with `<?xml` can be replaced,** even if it isn't a picture. Telling an
+  ordinary file from a new name, a stream or a device is only tested.
 
 Only tested:
 - That the SVG shows those results. test/read_picture.py reads pictures back by where things are on
