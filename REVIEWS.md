@@ -1,5 +1,68 @@
 # Reviews
 
+## 2027-01-09, second review, of 160e093
+**Two bugs found,** both in TSVs whose query ids have quotes. This looked where the review below didn't.
+
+### Bugs, worst first
+1. **A quoted row of averages can count as a query, in silence, and crown a method.** This table is
+   quoted in the style of R's `write.table(sep = "\t", row.names = FALSE)`, which writes a quote
+   inside an id as `\"`. It was typed by hand.
+
+       printf '"query"\t"a"\t"b"\n"27\\" monitor"\t0.5\t0.4\n' > r.tsv
+       printf '"%s"\t0.5\t0.4\n' q2 q3 q4 q5 mean >> r.tsv
+       tiebars r.tsv
+
+   - Right answer: the picture that it has without its last row, with 5 queries, p = 0.063 and a bar,
+     and that row named on standard error. Rule 7 of NOTES.md says that adding a row of averages
+     never changes the picture. With no `\"` in the first id, the same row is left out.
+   - What it did: 6 queries, `6–0–0`, and `a` better at p = 0.032. It exited with 0, with nothing on
+     standard error. The methods were drawn as `"a"` and `"b"`.
+   - NOTES.md does say that such a TSV's quotes are all plain text, so two of its rules meet here.
+     But rule 7 must always hold, and README.md tells the user only that a `mean` row is left out.
+2. **The order of a TSV's rows decides whether it's refused.** A query log can have the same words
+   with and without quotes, as two queries.
+
+       printf 'query\ta\tb\n' > log.tsv
+       printf '%s\t0.5\t0.4\n' '"new york"' 'new york' '27" monitor' >> log.tsv
+       tiebars log.tsv
+
+   - Right answer: a picture on 3 queries, which is what it draws if `27" monitor` comes first. That
+     id's quote doesn't fit CSV, so by NOTES.md all the quotes are plain text, and the ids differ.
+     Rule 6 says that the order of the rows changes nothing.
+   - What it did: exited with 1, saying `line 3: query "new york" appears twice`.
+
+### What else was tried
+- Sampled p-values against exact ones, for 362 pairs with coarse scores on 17 to 50,000 queries, with
+  the least and greatest seeds. All were within 3 standard errors. Of 2,000 tables of 12 methods that
+  were alike, 4.1% showed a difference. In 150 more, shuffling the rows and columns, adding a row of
+  averages and running on one core changed no byte.
+- 2,500 TSVs with stray quotes in their ids, each in three orders. None lost a row in silence, and 73
+  showed bug 2.
+- Control characters and markup in names, ids and titles: the SVG was always well-formed. Two
+  pictures, with long and right-to-left names and a nine-way tie, were looked at in Chromium.
+- Standard input that's partly read, non-blocking or a terminal. Named pipes, hard links, file names
+  that are very long or not UTF-8, a limit on file size, and more files than may be open at once.
+- A million rows with a stray quote, a bad last line or a gap in each, and a table of 7,000 columns.
+
+### For the owner to decide, worst first
+1. **Should a table with a row for each method get a warning?** `run,301,302,303` over rows for
+   `bm25` and `dense` ranks the queries as methods. The only warning is of too few queries.
+2. **Should a byte-order mark inside an evaluation file be refused?** Joining files that have one
+   puts it at the start of a line. A line `map 400 0.1` after it is skipped in silence, so if every
+   method's file was joined that way, the query is lost with no warning.
+3. **Should one huge score get a warning?** `a` has 0.5 and `b` 0.4 on 50 queries, except that one of
+   `b`'s is -3.4028235e38, as a stand-in for failure. That gives `50–0–0` with p = 1.000, though the
+   exact p-value is under 0.001. So does -1e15, but -1e13 is right. NOTES.md allows for rounding.
+4. **Should "too few queries … whatever the scores" hold for every seed?** This adds to question 4
+   below. With 100 methods, 17 queries and `--seed 18`, a table of zeros gets that warning. But give
+   method j the score j, and all 4,950 pairs differ. The exact test has none differ.
+5. **Should a sweep of 1,000 methods be quick?** On 10 queries, with `--top 5 --shuffles 10000000`,
+   it took 228 s, nearly all on one core, and 500 methods took 10 s. A small C program did the same
+   tests and correction in 0.2 s. It isn't listed as a bug, since the spec has a dozen methods, and
+   no pair can differ on so few queries. The picture was 32 MB, and 863,545 pixels high.
+6. **Should `-nan` be a missing score?** C's `printf` can write NaN that way. It has a table or an
+   evaluation file refused, with its line number, where `nan` is only a gap.
+
 ## 2027-01-09, of 7a73bcf
 **No bug found.** The cases below do what the documents allow, but could hurt a user.
 
