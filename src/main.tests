@@ -711,3 +711,22 @@ test "--top draws the first methods of the full picture, and names the others in
     }
   })
 }
+
+// Two methods score 0.5 and 0.4 on each of these queries.
+fn wins_on(header: Str, ids: [Str], separator: Str) -> Text {
+  "{header}\n" + ids.map(id => "{id}{separator}0.5{separator}0.4\n").join("")
+}
+
+test "a TSV's quotes are all plain text if one doesn't fit CSV, wherever that one is"
+    with scenarios {
+  alike: List<Str> = each([`"new york"`, "new york"], ["new york", `"new york"`])
+  var ids = copy alike
+  ids.insert(each(0..=2), `27" monitor`)
+  with_tool(() => {
+    result = run_command("", input: wins_on("query\ta\tb", ids, "\t"))
+    expect result.exit_code == 0 and result.stdout.contains("the same 3 queries.")
+    expect result == run_command("", input: wins_on("query\ta\tb", ["q1", "q2", "q3"], "\t"))
+    expect run_command("", input: wins_on("query\ta\tb", alike, "\t"))
+      == refused(1, `line 3: query "new york" appears twice`)
+  })
+}
