@@ -111,6 +111,52 @@ test "whatever quotes the queries have, no line's scores are lost" (ids: Ids) {
     == List.filled_by(ids.size, at => F64(at))
 }
 
+// The ways that a script may print a cell, and whether they fit CSV.
+table Quoting | before: Str | after: Str   | fits: Bool {
+  bare        | ""          | ""           | true
+  quoted      | `"`         | `"`          | true
+  opening     | `"`         | ""           | false
+  closing     | ""          | `"`          | false
+  phrase      | `"`         | `" hotels`   | false
+  backslash   | `"`         | `\" screen"` | false
+}
+
+data Cell { word: Str, quoting: Quoting }
+
+fn Cell.typed(self) -> Text { "{@quoting.before}{@word}{@quoting.after}" }
+
+// With so few words, two ids often differ only in their quotes.
+type Word = paris | rome
+type QuotedIds = List<(Word, Quoting)> where 1 <= it.size <= 4
+
+test "the quotes of the whole table decide how it's read, in any order of its rows" (
+  drawn: QuotedIds,
+) {
+  separator = each("\t", ",")
+  var header: List<Cell> = ["query", "a", "b"].map(word => Cell { word, quoting: :bare })
+  header[each(0..3)].quoting = each(Quoting.all)
+  ids = drawn.map(((word, quoting)) => Cell { word: word.name, quoting })
+
+  all_fit = (header + ids).all(cell => cell.quoting.fits)
+  meant = (header + ids).map(cell => if all_fit { "{cell.word}" } else { cell.typed() })
+  is_readable = (all_fit or separator == "\t") and Set.of(meant[3..]).size == ids.size
+
+  rows = ids.map(id => "{id.typed()}{separator}1{separator}2")
+  for first in 0..rows.size {
+    turned = rows[first..] + rows[..first]
+    for order in [turned, turned.reversed()] {
+      text = "{header.map(cell => cell.typed()).join(separator)}\n{order.join("\n")}"
+      table = parse(text) catch _ {
+        expect not is_readable
+        continue
+      }
+
+      expect is_readable and table.methods == meant[1..3]
+      expect table.queries.map(query => query.id) == meant[3..].sorted()
+    }
+  }
+}
+
 test "a query that's properly quoted is read as it was meant" {
   separator = each("\t", ",", ";", "|")
   id = each("\"new york\" hotels", "27\"", "a{separator}b", "two\nlines")
