@@ -13,7 +13,8 @@
 4. Wins, ties and losses add up to that number of queries, for every pair.
 5. Making many comparisons doesn't crown a method by luck: a pair is only called different after
    the correction for all the pairs, including those that `--top` doesn't draw.
-6. The same scores and seed give the same picture, whatever the order of the rows and columns.
+6. The same scores and seed give the same picture, whatever the order of the rows and columns. Nor
+   does the order of a table's rows change whether it's refused.
 7. Adding a row of averages to a table never changes its picture.
 8. `--out` never changes a file that has content and doesn't begin as a picture does. Standard output
    and standard error are written wherever the shell sent them.
@@ -67,9 +68,9 @@
 - A row of averages may be anywhere below the header, and may lack a score. It's checked as any
   other row is, so a damaged one, or a second with the same id, has the table or the evaluation file
   refused. A table of only such rows has no queries.
-- Cells may be quoted as in CSV. If a TSV's quotes don't fit that, they're all read as plain text,
-  and any other table is refused. A quoted id doesn't fit if it spans lines and has a whole row's
-  worth of separators, since that's what two stray quotes make of the rows between them.
+- A quoted id, or the header's first cell, doesn't fit CSV if it spans lines and has a whole row's
+  worth of separators, since that's what two stray quotes make of the rows between them. In a TSV
+  whose lines all have as many tabs, no cell that spans lines fits.
 - `--out` may not name an input file, even through a link or when standard input is redirected
   from it.
 - `--out` refuses a file that can't be read, even an empty one, and one with anything before its

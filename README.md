@@ -37,6 +37,10 @@ are better. The first row is always the header, and the first column always hold
 
 A score is missing if it's blank, NA, N/A or NaN.
 
+Cells may be quoted as in CSV. If any quote in a TSV doesn't fit that, as in `27" monitor`, all its
+quotes are plain text, wherever that one is. Then `"new york"` and `new york` are two queries, where
+otherwise they're one that appears twice. Any other table with such a quote is refused.
+
 A row of averages is left out, and is named on standard error but not in the picture. It's any
 row whose id is blank, or is `all`, `mean`, `amean`, `average` or `avg` in any capitals. So a real
 query with such an id needs another, and any other row of totals must be removed.

@@ -304,15 +304,35 @@ fn parse_sheet(text: Str) -> Sheet {
 // Some programs quote a TSV's cells as they would a CSV's, and others write each quote as it is.
 fn parse_separated(text: Str, separator: csv.Separator) -> Sheet {
   parse_rows(text, separator) catch e {
-    if separator != '\t' or e is not (csv.ParseError(_) | Problem(:stray_quote(_))) { fail e }
+    if separator != '\t' or quotes_fit_csv(text) { fail e }
     parse_rows(csv.repair(text, separator, csv.Leniency { quotes: :off }), separator)
   }
+}
+
+// This looks at every row, and only at its quotes, so that the order of the rows can't matter.
+fn quotes_fit_csv(tsv: Str) -> Bool {
+  lines = tsv.lines().filter(line => not line.is_blank())
+  is_each_line_a_row = Set.of(lines.map(line => line.count("\t"))).size == 1
+
+  var reader = csv.reader(tsv, '\t')
+  while next_row(edit reader) catch _ { return false } {
+    if has_stray_quote(reader.row, '\t') { return false }
+    if is_each_line_a_row and reader.row.any(cell => cell.has('\n')) { return false }
+  }
+
+  true
+}
+
+// Two stray quotes would make one id of all the rows from the first to the second.
+fn has_stray_quote(row: [Text], separator: csv.Separator) -> Bool {
+  row[0].has('\n') and row[0].split(separator).count() >= row.size
 }
 
 fn parse_rows(text: Str, separator: csv.Separator) -> Sheet {
   var reader = csv.reader(text, separator)
   if not next_row(edit reader) { fail Problem.too_few_methods }
   methods = parse_header(reader.row)
+  if has_stray_quote(reader.row, separator) { fail Problem.stray_quote(reader.line) }
 
   var rows = List<Row>(), averages_rows = List<AveragesRow>(), seen = Set<Text>()
   while next_row(edit reader) {
@@ -326,10 +346,7 @@ fn parse_rows(text: Str, separator: csv.Separator) -> Sheet {
       fail Problem.wrong_cell_count(reader.line, row.size, methods.size + 1)
     }
 
-    // Two stray quotes would make one id of all the rows from the first to the second.
-    if row[0].has('\n') and row[0].split(separator).count() >= row.size {
-      fail Problem.stray_quote(reader.line)
-    }
+    if has_stray_quote(row, separator) { fail Problem.stray_quote(reader.line) }
 
     id = unicode.trim(row[0])
     if seen.has(id) { fail Problem.repeated_query(reader.line, id) }

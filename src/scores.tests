@@ -74,6 +74,18 @@ test "a quote in a TSV's query doesn't swallow the rows below it" {
   expect table.queries.map(query => query.id) == ["\"new york", "monitor 27\"", "paris"]
 }
 
+test "a quote in the header doesn't swallow the rows below it" {
+  expect parse("\"query\ta\tb\n27\"\t1\t2\nq\t3\t4\n").methods == ["a", "b"]
+  expect parse("query\ta\t\"b\n27\"\t1\t2\nq\t3\t4\n").methods == ["a", "\"b"]
+  expect parse("\"query,a,b\n27\",1,2\nq,3,4\n") fails Problem.stray_quote(1)
+}
+
+test "a TSV whose quoted cells span lines is told its own fault" {
+  text = "query\t\"a\nv2\"\tb\n\"two\nlines\"\t1\t2\n"
+  expect parse(text).methods == ["a v2", "b"]
+  expect parse(text + "q\t1\tx\n") fails Problem.not_a_number(5, "b", "x")
+}
+
 test "a TSV may have a phrase query" {
   table = parse("query\ta\tb\n\"new york\" hotels\t1\t2\n")
   expect table.queries == [Query { id: "\"new york\" hotels", scores: [1.0, 2.0] }]
