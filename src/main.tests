@@ -730,3 +730,17 @@ test "a TSV's quotes are all plain text if one doesn't fit CSV, wherever that on
       == refused(1, `line 3: query "new york" appears twice`)
   })
 }
+
+test "evaluation files that are joined from parts with byte-order marks keep every query"
+    with scenarios {
+  with_tool(() => {
+    for (path, score) in [("a.eval", "0.5000"), ("b.eval", "0.4000")] {
+      lines = List.filled_by(6, at => "map\t{301 + at}\t{score}\n")
+      write_file(path, "\u{feff}{lines[..3].join("")}\u{feff}{lines[3..].join("")}")
+    }
+
+    result = run_command("--measure map a.eval b.eval")
+    expect result.exit_code == 0 and result.stderr == ""
+    expect result.stdout.contains("the same 6 queries.") and result.stdout.contains(">▲ p = 0.032<")
+  })
+}
