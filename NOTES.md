@@ -26,6 +26,8 @@
     the same average ranks.
 12. With N at least the number of methods, the picture and standard error are byte for byte those
     without `--top`.
+13. A byte-order mark at the start of a table's row, or of an evaluation file's line, changes no
+    answer.
 
 ## Other rules
 - Tests are on the differences in score, so a pair's uncorrected p-value doesn't depend on which
@@ -71,6 +73,8 @@
 - A quoted id, or the header's first cell, doesn't fit CSV if it spans lines and has a whole row's
   worth of separators, since that's what two stray quotes make of the rows between them. In a TSV
   whose lines all have as many tabs, no cell that spans lines fits.
+- Several byte-order marks at the start of a row or line are all ignored. One anywhere else is kept,
+  even at the start of a line inside a quoted cell.
 - `--out` may not name an input file, even through a link or when standard input is redirected
   from it.
 - `--out` refuses a file that can't be read, even an empty one, and one with anything before its

@@ -61,6 +61,10 @@ refused, with a list of the measures that it has per query.
 A method's name is its file's, without folders or last extension, so `runs/bm25.v2.eval` gives
 `bm25.v2`. If that leaves any name blank or any two the same, each is named by its path as typed.
 
+### Joined files
+A byte-order mark is ignored at the start of any row of a table, and of any line of an evaluation
+file, so parts that each begin with one can be joined.
+
 ### Missing scores
 With `--missing drop`, a query that lacks a score is left out for every method, and is named on
 standard error. **That rewards a method for failing,** since `trec_eval -q` omits the queries that

@@ -1,5 +1,6 @@
 // Reads one method's scores from its evaluation file, as `trec_eval -q` writes it.
 import unicode
+import ./marks
 import ./scores { Column }
 
 pub type Problem =
@@ -51,7 +52,7 @@ const separators = ascii_set(" \t")
 // Returns none for a blank line.
 fn parse_entry(text: Str, line: Int) -> Entry? {
   if text.is_blank() { return none }
-  fields = text.split_in(separators).filter(field => not field.is_empty())
+  fields = marks.trim(text).split_in(separators).filter(field => not field.is_empty())
   [measure, id, value] = fields else fail Problem.wrong_field_count(line, fields.size)
   Entry { line, measure, id: unicode.trim(id), value }
 }

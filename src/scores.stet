@@ -1,6 +1,7 @@
 // Reads the table of scores, which has a row for each query and a column for each method.
 import csv
 import unicode
+import ./marks
 
 pub type Score = F64 where it.is_finite()
 
@@ -291,7 +292,7 @@ const separators: List<csv.Separator> = [',', '\t', ';', '|']
 // Names and ids can mislead the guess. Only the table's own separator splits its scores into
 // numbers, so it's safe to try the rest. If none fits, the problem is told as the guess found it.
 fn parse_sheet(text: Str) -> Sheet {
-  guess = csv.guess_separator(text)
+  guess = csv.guess_separator(marks.trim_lines(text))
   parse_separated(text, guess) catch problem {
     for other in separators.filter(separator => separator != guess) {
       return parse_separated(text, other) catch _ { continue }
@@ -303,11 +304,30 @@ fn parse_sheet(text: Str) -> Sheet {
 
 // Some programs quote a TSV's cells as they would a CSV's, and others write each quote as it is.
 fn parse_separated(text: Str, separator: csv.Separator) -> Sheet {
-  parse_rows(text, separator) catch e {
-    if separator != '\t' or quotes_fit_csv(text) { fail e }
-    parse_rows(csv.repair(text, separator, csv.Leniency { quotes: :off }), separator)
+  quoted = split_rows(text).map(row => marks.trim(row)).join("")
+  parse_rows(quoted, separator) catch e {
+    if separator != '\t' or quotes_fit_csv(quoted) { fail e }
+    parse_rows(with_plain_quotes(marks.trim_lines(text)), separator)
   }
 }
+
+// Each row keeps its line ending. As in CSV, a line break between quotes doesn't end one.
+fn split_rows(text: Str) -> List<Str> {
+  var rows = List<Str>(), start = 0, end = 0, quote_count = 0
+  for line in text.split_inclusive('\n') {
+    end += line.size
+    quote_count += line.count("\"")
+    if quote_count % 2 == 0 or end == text.size {
+      rows.push(text[start..end])
+      start = end
+    }
+  }
+
+  rows
+}
+
+// Rewrites a TSV so that the CSV reader takes each of its quotes as plain text.
+fn with_plain_quotes(tsv: Str) -> Text { csv.repair(tsv, '\t', csv.Leniency { quotes: :off }) }
 
 // This looks at every row, and only at its quotes, so that the order of the rows can't matter.
 fn quotes_fit_csv(tsv: Str) -> Bool {

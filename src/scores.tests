@@ -212,6 +212,12 @@ test "a spreadsheet's table may start below its first row" {
   expect parse(",,\nquery,a,b\nq,1,2\n").methods == ["a", "b"]
 }
 
+test "a byte-order mark is ignored at the start of a row, and kept inside a cell" {
+  expect parse("query,a,b\nq,1,2\n\u{feff}q,1,2\n") fails Problem.repeated_query(3, "q")
+  table = parse("query,a,b\n\u{feff}\"x\n\u{feff}y\",1,2\n\"\u{feff}z\",1,2\n")
+  expect table.queries.map(query => query.id) == ["x\n\u{feff}y", "\u{feff}z"]
+}
+
 test "a score that's only a no-break space is missing" {
   expect parse("query,a,b\nq1,1,2\nq2,\u{a0},2\n").left_out == ["q2"]
 }
