@@ -804,3 +804,16 @@ test "byte-order marks at the start of an evaluation file's lines change no answ
     expect run_command("--measure map a.eval b.eval") == unmarked
   })
 }
+
+test "a quoted row of averages is left out of a TSV whose quotes are plain text" with scenarios {
+  header = "\"query\"\t\"a\"\t\"b\""
+  ids: List<Str> = [`"27\" monitor"`, `"q2"`, `"q3"`, `"q4"`, `"q5"`, `"mean"`]
+  with_tool(() => {
+    result = run_command("", input: wins_on(header, ids, "\t"))
+    expect result.stderr
+      == "tiebars: left out line 7 (\"\"mean\"\"), which looks like a row of averages\n"
+    expect result.stdout.contains("the same 5 queries.") and result.stdout.contains(">p = 0.063<")
+    expect result.stdout.count("class='bar'") == 1 and result.exit_code == 0
+    expect result.stdout == run_command("", input: wins_on(header, ids[..5], "\t")).stdout
+  })
+}
