@@ -817,3 +817,47 @@ test "a quoted row of averages is left out of a TSV whose quotes are plain text"
     expect result.stdout == run_command("", input: wins_on(header, ids[..5], "\t")).stdout
   })
 }
+
+// A table's header and ids, in each way that its quotes can be read.
+table Style     | separator: Str | header: Str       | id: Str {
+  bare_csv      | ","            | "query,a,b"       | "q"
+  quoted_csv    | ","            | `"query","a","b"` | `"27"" monitor"`
+  bare_tsv      | "\t"           | "query,a,b"       | "q"
+  quoted_tsv    | "\t"           | `"query","a","b"` | "\"two\nlines\""
+  backslash_tsv | "\t"           | `"query","a","b"` | `"27\" monitor"`
+  unclosed_tsv  | "\t"           | `query,"a",b`     | `"new york`
+}
+
+test "a row of averages changes no picture, however it and its table are quoted" (
+  row: Averages,
+  inner: Padding,
+  is_quoted: Bool,
+) with scenarios {
+  style = each(Style.all)
+  quote = if is_quoted { "\"" } else { "" }
+
+  // Only a TSV may have a space outside a cell's quotes.
+  outer = if style.separator == "\t" { row.padding.text } else { "" }
+  id = "{outer}{quote}{inner.text}{row.spelled()}{inner.text}{quote}{outer}"
+
+  var lines: List<Text> = [style.header.replace(",", style.separator)]
+  for query in [style.id, "r"] { lines.push(row_text(query, [2, 1], style.separator)) }
+  plain = lines.join("\n")
+  lines.insert(1 + Int(row.place) % 3, row_text(id, row.cells, style.separator))
+  with_tool(() => {
+    result = run_command("", input: lines.join("\n"))
+    expect result.exit_code == 0 and result.stdout == run_command("", input: plain).stdout
+    expect result.stderr.lines() is [note] and note.ends_with("looks like a row of averages")
+  })
+}
+
+test "a quoted line of averages in an evaluation file changes no answer" (row: Averages)
+    with scenarios {
+  with_tool(() => {
+    write_file("a.eval", "map 1 0.5\n")
+    write_file("b.eval", "map 1 0.4\n")
+    without = run_command("--measure map a.eval b.eval")
+    write_file("b.eval", "map 1 0.4\nmap \"{row.spelled()}\" 0.4\n")
+    expect without.exit_code == 0 and run_command("--measure map a.eval b.eval") == without
+  })
+}
