@@ -15,7 +15,7 @@
    the correction for all the pairs, including those that `--top` doesn't draw.
 6. The same scores and seed give the same picture, whatever the order of the rows and columns. Nor
    does the order of a table's rows change whether it's refused.
-7. Adding a row of averages to a table never changes its picture.
+7. Adding a row of averages to a table, quoted or not, never changes its picture.
 8. `--out` never changes a file that has content and doesn't begin as a picture does. Standard output
    and standard error are written wherever the shell sent them.
 9. Evaluation files give byte for byte the picture of the table with the same names, scores and
@@ -69,7 +69,10 @@
   A row of blank cells is skipped in silence. Semicolons and bars also work as separators.
 - A row of averages may be anywhere below the header, and may lack a score. It's checked as any
   other row is, so a damaged one, or a second with the same id, has the table or the evaluation file
-  refused. A table of only such rows has no queries.
+  refused. So does a quoted score in it, where a TSV's quotes are plain text. A table of only such
+  rows has no queries.
+- A space outside the quotes of a TSV's row of averages, as in ` "mean"`, doesn't fit CSV. By rule 7,
+  it still doesn't make the table's other quotes plain text. In any other table it's refused.
 - A quoted id, or the header's first cell, doesn't fit CSV if it spans lines and has a whole row's
   worth of separators, since that's what two stray quotes make of the rows between them. In a TSV
   whose lines all have as many tabs, no cell that spans lines fits.

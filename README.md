@@ -42,8 +42,9 @@ quotes are plain text, wherever that one is. Then `"new york"` and `new york` ar
 otherwise they're one that appears twice. Any other table with such a quote is refused.
 
 A row of averages is left out, and is named on standard error but not in the picture. It's any
-row whose id is blank, or is `all`, `mean`, `amean`, `average` or `avg` in any capitals. So a real
-query with such an id needs another, and any other row of totals must be removed.
+row whose id is blank, or is `all`, `mean`, `amean`, `average` or `avg` in any capitals, with or
+without one pair of double quotes around it. That includes `""`. So a real query with such an id,
+even `"all"` in quotes, needs another, and any other row of totals must be removed.
 
 ### Evaluation files
 `--measure NAME` takes two or more files, one for each method, and not `-`. Each line is blank, or
@@ -168,7 +169,9 @@ Only tested:
 - That evaluation files give their table's picture byte for byte, in any order of files and lines.
 - The mean scores and when one is shown as zero, dividing a total of ranks into an average, and the
   warning about too few queries.
-- That neither the order of the rows and columns nor a row of averages changes the picture.
+- That neither the order of the rows and columns nor a row of averages, quoted or not, changes the
+  picture. That the order of the rows doesn't decide whether a table is refused, and that a
+  byte-order mark at the start of a row or line changes no answer.
 - That a failed save leaves the old picture whole, and that `--out` refuses an input file and does
   replace a picture.
 - That scores which are saved there during a run are safe. A file that another program writes in the

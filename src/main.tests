@@ -811,7 +811,7 @@ test "a quoted row of averages is left out of a TSV whose quotes are plain text"
   with_tool(() => {
     result = run_command("", input: wins_on(header, ids, "\t"))
     expect result.stderr
-      == "tiebars: left out line 7 (\"\"mean\"\"), which looks like a row of averages\n"
+      == "tiebars: left out line 7 (\"mean\"), which looks like a row of averages\n"
     expect result.stdout.contains("the same 5 queries.") and result.stdout.contains(">p = 0.063<")
     expect result.stdout.count("class='bar'") == 1 and result.exit_code == 0
     expect result.stdout == run_command("", input: wins_on(header, ids[..5], "\t")).stdout

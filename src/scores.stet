@@ -62,8 +62,17 @@ pub spec fn are_distinct(names: [Text]) -> Bool {
   }
 }
 
+// An id still has its quotes in an evaluation file, or in a TSV whose quotes are plain text.
 pub fn is_id_of_averages(id: Str) -> Bool {
-  id.is_blank() or id.lower_ascii() is "all" | "mean" | "amean" | "average" | "avg"
+  word = unquoted(id)
+  word.is_blank() or word.lower_ascii() is "all" | "mean" | "amean" | "average" | "avg"
+}
+
+// Drops one pair of double quotes from around an id, and the spaces just inside them.
+fn unquoted(id: Str) -> Str {
+  opened = id.strip_prefix("\"") else return id
+  inner = opened.strip_suffix("\"") else return id
+  unicode.trim(inner)
 }
 
 pub type Problem =
@@ -304,11 +313,35 @@ fn parse_sheet(text: Str) -> Sheet {
 
 // Some programs quote a TSV's cells as they would a CSV's, and others write each quote as it is.
 fn parse_separated(text: Str, separator: csv.Separator) -> Sheet {
-  quoted = split_rows(text).map(row => marks.trim(row)).join("")
+  quoted = as_csv(text, separator)
   parse_rows(quoted, separator) catch e {
     if separator != '\t' or quotes_fit_csv(quoted) { fail e }
     parse_rows(with_plain_quotes(marks.trim_lines(text)), separator)
   }
+}
+
+// Keeps byte-order marks, and a TSV's rows of averages, from deciding whether the quotes fit CSV.
+fn as_csv(text: Str, separator: csv.Separator) -> Text {
+  var rewritten = "", is_below_header = false
+  for marked in split_rows(text) {
+    row = marks.trim(marked)
+    if separator == '\t' and is_below_header and padded_id_of_averages(row) is some(id) {
+      rewritten.add(with_plain_quotes(id) + row[id.size..])
+    } else {
+      rewritten.add(row)
+    }
+
+    is_below_header = is_below_header or not row.is_blank()
+  }
+
+  rewritten
+}
+
+// A space outside an id's quotes doesn't fit CSV, though the id is read without it.
+fn padded_id_of_averages(tsv_row: Str) -> Str? {
+  (cell, some(_)) = tsv_row.cut('\t') else return none
+  id = unicode.trim(cell)
+  if id != cell and is_id_of_averages(id) { cell } else { none }
 }
 
 // Each row keeps its line ending. As in CSV, a line break between quotes doesn't end one.
@@ -374,7 +407,7 @@ fn parse_rows(text: Str, separator: csv.Separator) -> Sheet {
 
     cells = parse_scores(row[1..], methods, reader.line)
     if is_id_of_averages(id) {
-      averages_rows.push(AveragesRow { line: reader.line, id })
+      averages_rows.push(AveragesRow { line: reader.line, id: unquoted(id) })
     } else {
       rows.push(Row { id, cells })
     }

@@ -250,6 +250,20 @@ test "an id that only contains a word for averages is a query, and a method may 
   expect table.queries == [Query { id, scores: [0.5, 0.4] }]
 }
 
+test "an id with any quotes but one pair around a word for averages is a query, as it's typed" {
+  id = each(`"`, `"mean`, `mean"`, `""mean""`, `"""`, `'mean'`, `"means"`, `"all" in`)
+  table = parse("query\ta\tb\n27\" monitor\t1\t2\n{id}\t1\t2\n")
+  expect table.queries.any(query => query.id == id) and table.averages_rows.is_empty()
+}
+
+test "a space outside the quotes of a row of averages leaves a TSV's other quotes as they were" {
+  table = parse("query\t\"a\"\tb\nq\t1\t2\n \"avg\" \t1\t2\n")
+  expect table.methods == ["a", "b"] and table.averages_rows == [AveragesRow { line: 3, id: "avg" }]
+
+  // The header isn't such a row, whatever its first cell is.
+  expect parse("\n \"avg\" \t\"a\"\tb\nq\t1\t2\n").methods == ["\"a\"", "b"]
+}
+
 test "the first row is the header and the first column has the ids, even if they look like scores" {
   table = parse("0.1,0.2,0.3\n0.4,0.5,0.6\n")
   expect table.methods == ["0.2", "0.3"]
