@@ -861,3 +861,19 @@ test "a quoted line of averages in an evaluation file changes no answer" (row: A
     expect without.exit_code == 0 and run_command("--measure map a.eval b.eval") == without
   })
 }
+
+test "a joined table's second header is refused, even if the methods' names are numbers"
+    with scenarios {
+  ids = List.filled_by(12, at => "q{at + 1}")
+  parts = ids.chunks(6).map(part => wins_on("query,10,100", part.map(id => id[..]), ","))
+  with_tool(() => {
+    expect run_command("", input: parts.join("")) == refused(1, "line 8 repeats the header")
+
+    first = wins_on("\u{feff}query,0.9,1.2", ["q1", "q2", "q3"], ",")
+    write_file("folds.csv", first + wins_on("\u{feff}query,1.2,0.9", ["q4", "q5"], ","))
+    expect run_command("folds.csv") == refused(1, "line 5 repeats the header")
+
+    lookalikes = run_command("", input: "query,0,1\nquery,1,1\nq2,0,1\nq3,1,0\nq4,0,1\n")
+    expect lookalikes.exit_code == 0 and lookalikes.stdout.contains("the same 4 queries.")
+  })
+}
