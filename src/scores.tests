@@ -310,3 +310,54 @@ test "a negative score is accepted where nothing is filled in, and -0 isn't nega
 test "a bad header is told of, even if another separator would read it as a table with no rows" {
   expect parse("query\ta\t\tb;x\tc\td;x\n") fails Problem.unnamed_method(3)
 }
+
+// `1` and `1.0` are the same score, but different names.
+table HeaderWord | typed: Str | name: Str {
+  one            | "1"        | "1"
+  padded_one     | "\u{a0}1 " | "1"
+  two            | "2"        | "2"
+  quoted_two     | `"2"`      | "2"
+  decimal_one    | "1.0"      | "1.0"
+  missing        | "NA"       | "NA"
+  words          | "a b"      | "a b"
+  spaced_words   | "a  b"     | "a b"
+}
+
+// The header's first cell, a row's id, and whether the row is a header if the names follow.
+table Corner | first: Str | id: Str     | is_repeat: Bool {
+  same       | "query"    | "query"     | true
+  padded     | " query"   | "query "    | true
+  quoted     | "query"    | `"query"`   | true
+  number     | "0"        | "0"         | true
+  capitals   | "query"    | "Query"     | false
+  spaced     | "query id" | "query  id" | false
+  blank      | ""         | ""          | false
+  averages   | "mean"     | "mean"      | false
+}
+
+test "a row is refused as a header just if it has the header's cells, and is otherwise read as any" (
+  names: [HeaderWord; 2],
+  is_tsv: Bool,
+) {
+  if names[0].name == names[1].name { return }
+  corner = each(Corner.all)
+  cells = [each(HeaderWord.all), each(HeaderWord.all)]
+  separator = if is_tsv { "\t" } else { "," }
+  header = [corner.first, names[0].typed, names[1].typed].join(separator)
+  row = [corner.id, cells[0].typed, cells[1].typed].join(separator)
+  below = "\nq{separator}1{separator}2\n{row}\n"
+
+  has_names = names.all(name => cells.any(cell => cell.name == name.name))
+  expected = if corner.is_repeat and has_names {
+    "line 3 repeats the header"
+  } else {
+    outcome(["topic", names[0].typed, names[1].typed].join(separator) + below)
+  }
+
+  expect outcome(header + below) == expected
+}
+
+fn outcome(text: Str) -> Text {
+  table = parse(text) catch Problem(problem) { return problem.message() }
+  "{table.queries} {table.left_out} {table.averages_rows}"
+}
