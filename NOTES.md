@@ -67,6 +67,8 @@
   are named on standard error once the picture is written, so not if the command fails.
 - A repeated query id or method name, a row of the wrong length and an infinite score are refused.
   A row of blank cells is skipped in silence. Semicolons and bars also work as separators.
+- A row's cells are compared with the header's as ids and names, and not as numbers. So under
+  `query,1,2`, the row `query,1.0,2` is a query, and so is `Query,1,2`.
 - A row of averages may be anywhere below the header, and may lack a score. It's checked as any
   other row is, so a damaged one, or a second with the same id, has the table or the evaluation file
   refused. So does a quoted score in it, where a TSV's quotes are plain text. A table of only such

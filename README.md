@@ -66,6 +66,12 @@ A method's name is its file's, without folders or last extension, so `runs/bm25.
 A byte-order mark is ignored at the start of any row of a table, and of any line of an evaluation
 file, so parts that each begin with one can be joined.
 
+A table is refused if a row repeats its header: its id is the header's first cell, and its other
+cells are the methods' names, in any order. **A joined table's header is only caught if it's the
+same.** Under `query,10,100`, the row `qid,10,100` or `query,10,1000` counts as a query. A row of
+averages never repeats the header, so a second `,10,100` is left out as one, and the rows below it
+are read by the first header, even if it has its names in another order.
+
 ### Missing scores
 With `--missing drop`, a query that lacks a score is left out for every method, and is named on
 standard error. **That rewards a method for failing,** since `trec_eval -q` omits the queries that
@@ -162,7 +168,8 @@ Only tested:
   model, and sampled ones have to come within five standard errors. The model's p-values are only
   worked out for up to 7 methods and 70 queries in a picture, and for 500 queries in a single test.
 - That methods which are alike seldom test as different, over 200 random tables.
-- Reading the command, the table and the evaluation files, including which scores are missing.
+- Reading the command, the table and the evaluation files, including which scores are missing and
+  which rows repeat the header.
 - That the picture with `--top` has just the leaders on its line and in its grid, and each listed pair
   in the right list. That standard error names the other methods, and that an N which leaves none out
   changes no byte.

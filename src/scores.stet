@@ -80,6 +80,7 @@ pub type Problem =
   | unnamed_method(column: Int)
   | repeated_method(name: Text)
   | wrong_cell_count(line: Int, found: Int, expected: Int)
+  | repeated_header(line: Int)
   | repeated_query(line: Int, id: Text)
   | stray_quote(line: Int)
   | not_a_number(line: Int, method: Text, cell: Text)
@@ -95,6 +96,7 @@ pub fn Problem.message(self) -> Text {
     :repeated_method(name) => "two methods are named \"{name}\""
     :wrong_cell_count(line, found, expected) =>
       "line {line}: expected {expected} cells, but found {found}"
+    :repeated_header(line) => "line {line} repeats the header"
     :repeated_query(line, id) => "line {line}: query \"{id}\" appears twice"
     :stray_quote(line) => "line {line}: a quote in the query's id isn't closed until a later row"
     :not_a_number(line, method, cell) =>
@@ -384,8 +386,9 @@ fn has_stray_quote(row: [Text], separator: csv.Separator) -> Bool {
 fn parse_rows(text: Str, separator: csv.Separator) -> Sheet {
   var reader = csv.reader(text, separator)
   if not next_row(edit reader) { fail Problem.too_few_methods }
-  methods = parse_header(reader.row)
-  if has_stray_quote(reader.row, separator) { fail Problem.stray_quote(reader.line) }
+  header = copy reader.row
+  methods = parse_header(header)
+  if has_stray_quote(header, separator) { fail Problem.stray_quote(reader.line) }
 
   var rows = List<Row>(), averages_rows = List<AveragesRow>(), seen = Set<Text>()
   while next_row(edit reader) {
@@ -400,6 +403,7 @@ fn parse_rows(text: Str, separator: csv.Separator) -> Sheet {
     }
 
     if has_stray_quote(row, separator) { fail Problem.stray_quote(reader.line) }
+    if repeats_header(row, header) { fail Problem.repeated_header(reader.line) }
 
     id = unicode.trim(row[0])
     if seen.has(id) { fail Problem.repeated_query(reader.line, id) }
@@ -416,6 +420,15 @@ fn parse_rows(text: Str, separator: csv.Separator) -> Sheet {
   if rows.is_empty() { fail Problem.no_queries }
   rows.sort_by(row => row.id[..])
   Sheet { methods, rows, averages_rows }
+}
+
+// A joined table's header would pass for a query if the methods' names are numbers.
+fn repeats_header(row: [Text], header: [Text]) -> Bool {
+  id = unicode.trim(row[0])
+  id == unicode.trim(header[0])
+    and not is_id_of_averages(id)
+    and row[1..].map(cell => as_name(cell)).sorted()
+      == header[1..].map(cell => as_name(cell)).sorted()
 }
 
 // Skips rows of blank cells, and returns false at the end.
