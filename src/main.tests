@@ -877,3 +877,15 @@ test "a joined table's second header is refused, even if the methods' names are 
     expect lookalikes.exit_code == 0 and lookalikes.stdout.contains("the same 4 queries.")
   })
 }
+
+test "a sweep's methods keep the settings in their files' names" with scenarios {
+  table = "query,bm25_k0.9,bm25_k1.2_rm3,bm25_k1.5\n1,0.5,0.6,0.3\n2,0.4,0.7,0.4\n"
+  with_tool(() => {
+    write_file("runs/bm25_k0.9", "map 1 0.5\nmap 2 0.4\n")
+    write_file("runs/bm25_k1.2_rm3", "map 1 0.6\nmap 2 0.7\n")
+    write_file("runs/bm25_k1.5.eval", "map 1 0.3\nmap 2 0.4\n")
+    result = run_command("--measure map runs/bm25_k0.9 runs/bm25_k1.2_rm3 runs/bm25_k1.5.eval")
+    expect placed(result.stdout) == ["bm25_k1.2_rm3 1.00", "bm25_k0.9 2.25", "bm25_k1.5 2.75"]
+    expect result == run_command("--title 'Methods by average rank on map'", input: table)
+  })
+}
