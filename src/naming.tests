@@ -27,3 +27,14 @@ test "paths that can't tell the methods apart are refused" {
   expect method_names(["a b.eval", "a  b.eval"]) fails Problem.unusable_path("a  b.eval")
   expect method_names([" ", "a.eval"]) fails Problem.unusable_path(" ")
 }
+
+test "a method's name keeps every decimal setting, whatever its folder and extension" (
+  settings: List<(u8, u8)>,
+  has_variant: Bool,
+) {
+  folder = each("", "runs/", "v1.0/", "../old.runs/")
+  extension = each("", ".eval", ".rm3", ".", ".-1", ".\u{663}")
+  numbers = settings.map(((whole, fraction)) => "_k{whole}.{fraction}").join("")
+  name = "bm25{numbers}{if has_variant { "_rm3" } else { "" }}"
+  expect method_names(["{folder}{name}{extension}", "dense.eval"]) == [name, "dense"]
+}
