@@ -60,7 +60,10 @@ and where a file doesn't list one, that score is missing. A file with no query's
 refused, with a list of the measures that it has per query.
 
 A method's name is its file's, without folders or last extension, so `runs/bm25.v2.eval` gives
-`bm25.v2`. If that leaves any name blank or any two the same, each is named by its path as typed.
+`bm25.v2`. What follows the last dot isn't an extension if it begins with a digit, 0 to 9. So
+`bm25_k0.9` and `bm25_k0.9_rm3` are kept whole, and `bm25_k0.9.eval` gives `bm25_k0.9`, but a file
+`bm25.rm3` still loses `.rm3`. If that leaves any name blank or any two the same, each is named by
+its path as typed.
 
 ### Joined files
 A byte-order mark is ignored at the start of any row of a table, and of any line of an evaluation

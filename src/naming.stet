@@ -26,7 +26,10 @@ pub fn method_names(paths: [Text]) -> List<Text> {
 
 fn without_folders_or_extension(path: Str) -> Str {
   file = path.cut_last('/').1 else path
-  file.cut_last('.').0
+  (stem, some(ending)) = file.cut_last('.') else return file
+
+  // A digit after the dot is part of a setting, as in bm25_k0.9.
+  if ending.get(0) is some(first) and first.is_digit() { file } else { stem }
 }
 
 fn find_blank_or_repeated(names: [Text]) -> Int? {

@@ -8,6 +8,7 @@ test "if any name is blank or any two are the same, every method is named by its
     ["runs/other.eval", "bm25/eval.txt", "dense/eval.txt"],
     ["a.eval", "runs/other.eval", "a.txt"],
     ["./a.eval", "a.eval"],
+    ["runs/k0.9", "runs/k0.9.eval"],
     ["runs/.eval", "runs/other.eval"],
     ["runs/other.eval", "runs/ .eval"],
     ["runs/other.eval", "\u{200b}.eval"],
