@@ -155,6 +155,18 @@ expect_exit 0 "$PROGRAM" --missing zero --shuffles 1320 --top 5 --measure map ru
 expect_text out '>The top 5 of 12 methods, ranked on the same 200,000 queries.'
 expect_text out '>6,600 missing scores were counted as 0.<'
 
+# At that size too, byte-order marks and quoted averages change nothing where the last id makes a
+# TSV's quotes plain text, and a second copy's header is refused.
+sed '$s/^/27" monitor /' joined | tr , '\t' > plain.tsv
+{ cat plain.tsv; echo "\"mean\",$(seq -s , 12)" | tr , '\t'; } |
+  sed "s/^/$(printf '\357\273\277')/" > marked.tsv
+expect_exit 0 "$PROGRAM" --missing zero --shuffles 1320 plain.tsv --out plain.svg
+expect_exit 0 "$PROGRAM" --missing zero --shuffles 1320 marked.tsv
+diff plain.svg out
+expect_text out 'the same 200,000 queries.'
+cat marked.tsv marked.tsv | expect_exit 1 "$PROGRAM"
+expect_text err 'line 200003 repeats the header'
+
 expect_exit 2 "$PROGRAM" missing
 expect_text err 'no such file or folder'
 
