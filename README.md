@@ -85,6 +85,18 @@ error has each method's count. A query with no score at all is still left out, a
 score at all is refused. If a score needs filling in and any query's score is negative, the scores
 are refused, since a 0 would beat it.
 
+### Mistakes that go unnoticed
+Each of these gives a wrong picture, and nothing says what's wrong:
+- **A table with a row for each method.** `run,301,302,303` over rows for `bm25` and `dense` ranks
+  the queries as if they were methods. Turn it so that each method has a column.
+- **A column of row numbers before the ids,** as pandas writes by default. In `,qid,a,b` over
+  `0,301,0.5,0.4`, the row numbers are read as the ids, and `qid` as a method, which comes first.
+- **A file that's cut short inside its last score.** What's left still reads as a number, so `0.5123`
+  cut to `0.` counts as 0.
+- **A huge stand-in score,** such as -1e15 for a failed query, which can hide a difference. The test
+  allows for rounding, and beside such a score the other differences are no more than that. So 50
+  wins in 50 can give p = 1.000. Leave such a score missing instead.
+
 ## Options
 | Option | Default | Meaning |
 |-|-|-|
