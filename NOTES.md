@@ -1,9 +1,7 @@
 # Notes
 
 ## Open questions about the spec
-- **Should `--top` list the ties between two methods that aren't drawn?** Rule 2 covers any two
-  methods, and the ticket doesn't lift it, so they're listed. A close sweep of 30 has over a hundred,
-  which a slide doesn't need, so they go at the very foot of the picture, where they can be cropped.
+None.
 
 ## Rules that must always hold
 1. A bar never joins two methods that tested as different, even when they have the same average rank.
