@@ -1,7 +1,9 @@
 # Notes
 
 ## Open questions about the spec
-None.
+- **Should a second header with a blank first cell be refused?** pandas writes such headers. A row
+  with a blank id is one of averages, so it's left out and named, as was asked. But if `,10,100` is
+  joined to `,100,10`, the second part's scores then go to the wrong methods.
 
 ## Rules that must always hold
 1. A bar never joins two methods that tested as different, even when they have the same average rank.

@@ -39,7 +39,8 @@ A score is missing if it's blank, NA, N/A or NaN.
 
 Cells may be quoted as in CSV. If any quote in a TSV doesn't fit that, as in `27" monitor`, all its
 quotes are plain text, wherever that one is. Then `"new york"` and `new york` are two queries, where
-otherwise they're one that appears twice. Any other table with such a quote is refused.
+otherwise they're one that appears twice. The id of a row of averages never decides this. Any other
+table with a quote that doesn't fit is refused.
 
 A row of averages is left out, and is named on standard error but not in the picture. It's any
 row whose id is blank, or is `all`, `mean`, `amean`, `average` or `avg` in any capitals, with or
