@@ -60,7 +60,7 @@ test "the fewest shuffles that are accepted can show a difference" {
   }
 }
 
-test "100,000 shuffles are enough for 100 methods" {
+test "100,000 shuffles aren't refused for 100 methods" {
   expect check_shuffles(100 * 99 / 2, Settings { ..usual, shuffles: 100_000 }) succeeds
 }
 
