@@ -9,13 +9,13 @@ import ./samples
 
 const old_picture = "<svg>an earlier picture</svg>"
 
-fn with_tool(scene: fn()) {
+pub fn with_tool(scene: fn()) {
   table = samples.lucky_mean()
   files: [(Str, [u8])] = [("in.csv", table.bytes), ("old.svg", old_picture.bytes)]
   scenarios.run(main, autostart: false, files: files, scene)
 }
 
-fn refused(exit_code: Int, message: Str) -> CommandResult {
+pub fn refused(exit_code: Int, message: Str) -> CommandResult {
   CommandResult { exit_code, stderr: "tiebars: {message}\n" }
 }
 
