@@ -2,10 +2,11 @@
 // rank, counted from 0.
 import parallel
 import ./bars { Bar }
+import ./cells { Score }
 import ./holm
 import ./permutation { Fraction, Probability, Shuffles }
 import ./ranks { Record }
-import ./scores { Score, Table }
+import ./scores { Table }
 
 pub type Alpha = Fraction where 0 < it < 1
 

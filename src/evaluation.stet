@@ -1,5 +1,5 @@
 // Reads one method's scores from its evaluation file, as `trec_eval -q` writes it.
-import unicode
+import ./cells
 import ./marks
 import ./scores { Column }
 
@@ -35,12 +35,12 @@ pub fn parse(text: Str, measure: Str) -> Column {
     entry = parse_entry(line, at + 1) else continue
     if entry.measure != measure { continue }
     if column.has(entry.id) { fail Problem.repeated_query(entry.line, entry.id) }
-    column[entry.id] = scores.parse_cell(entry.value) catch _ {
+    column[entry.id] = cells.as_score(entry.value) catch _ {
       fail Problem.not_a_number(entry.line, entry.value)
     }
   }
 
-  if not column.any((id, cell) => cell is not none and not scores.is_id_of_averages(id)) {
+  if not column.any((id, cell) => cell is not none and not cells.is_id_of_averages(id)) {
     fail Problem.no_scores(measure, measures_per_query(text))
   }
 
@@ -54,14 +54,14 @@ fn parse_entry(text: Str, line: Int) -> Entry? {
   if text.is_blank() { return none }
   fields = marks.trim(text).split_in(separators).filter(field => not field.is_empty())
   [measure, id, value] = fields else fail Problem.wrong_field_count(line, fields.size)
-  Entry { line, measure, id: unicode.trim(id), value }
+  Entry { line, measure, id: cells.as_id(id), value }
 }
 
 fn measures_per_query(text: Str) -> List<Text> {
   var measures = Set<Text>()
   for at, line in text.lines() {
     entry = parse_entry(line, at + 1) else continue
-    if not scores.is_id_of_averages(entry.id) { measures.add(entry.measure) }
+    if not cells.is_id_of_averages(entry.id) { measures.add(entry.measure) }
   }
 
   measures.keys().sorted()

@@ -1,5 +1,5 @@
 // Names each method after its evaluation file.
-import ./scores
+import ./cells
 
 pub type Problem = repeated_path(Text) | unusable_path(Text)
 
@@ -13,12 +13,12 @@ pub fn Problem.message(self) -> Text {
 
 // The names are in the order of the paths.
 pub fn method_names(paths: [Text]) -> List<Text> {
-  claim if succeeds { result.size == paths.size and scores.are_distinct(result) }
+  claim if succeeds { result.size == paths.size and cells.are_distinct(result) }
 
-  short = paths.map(path => scores.as_name(without_folders_or_extension(path)))
+  short = paths.map(path => cells.as_name(without_folders_or_extension(path)))
   if find_blank_or_repeated(short) is none { return short }
 
-  typed = paths.map(path => scores.as_name(path))
+  typed = paths.map(path => cells.as_name(path))
   at = find_blank_or_repeated(typed) else return typed
   path = paths[at]
   fail if paths[..at].has(path) { Problem.repeated_path(path) } else { Problem.unusable_path(path) }

@@ -2,7 +2,7 @@
 // query is as likely as not, which flips the sign of that query's difference. The p-value is the
 // share of such shuffles whose total is at least as far from zero as the real one.
 import random
-import ./scores { Score }
+import ./cells { Score }
 
 pub type Fraction = Decimal(12)
 pub type Probability = Fraction where 0 <= it <= 1

@@ -1,6 +1,7 @@
 // Compares methods within each query. A method is named by its position in the table.
 import math
-import ./scores { Query, Score, Table }
+import ./cells { Score }
+import ./scores { Query, Table }
 
 // The highest score has rank 1, and equal scores share the average of their ranks. That may end in
 // a half, so ranks are doubled to keep them exact.

@@ -1,9 +1,7 @@
 // Reads the table of scores, which has a row for each query and a column for each method.
 import csv
-import unicode
+import ./cells { Score, are_distinct, as_id, as_name, as_score, is_id_of_averages, unquoted }
 import ./marks
-
-pub type Score = F64 where it.is_finite()
 
 // A query's scores are in the order of its table's methods.
 pub data Query { id: Text, scores: List<Score> }
@@ -55,25 +53,6 @@ pub type Table {
   claim every later in 0..@queries.size {
     every earlier in 0..later { @queries[earlier].id < @queries[later].id }
   }
-
-pub spec fn are_distinct(names: [Text]) -> Bool {
-  every later in 0..names.size {
-    every earlier in 0..later { names[earlier] != names[later] }
-  }
-}
-
-// An id still has its quotes in an evaluation file, or in a TSV whose quotes are plain text.
-pub fn is_id_of_averages(id: Str) -> Bool {
-  word = unquoted(id)
-  word.is_blank() or word.lower_ascii() is "all" | "mean" | "amean" | "average" | "avg"
-}
-
-// Drops one pair of double quotes from around an id, and the spaces just inside them.
-fn unquoted(id: Str) -> Str {
-  opened = id.strip_prefix("\"") else return id
-  inner = opened.strip_suffix("\"") else return id
-  unicode.trim(inner)
-}
 
 pub type Problem =
   | too_few_methods
@@ -342,7 +321,7 @@ fn as_csv(text: Str, separator: csv.Separator) -> Text {
 // A space outside an id's quotes doesn't fit CSV, though the id is read without it.
 fn padded_id_of_averages(tsv_row: Str) -> Str? {
   (cell, some(_)) = tsv_row.cut('\t') else return none
-  id = unicode.trim(cell)
+  id = as_id(cell)
   if id != cell and is_id_of_averages(id) { cell } else { none }
 }
 
@@ -405,7 +384,7 @@ fn parse_rows(text: Str, separator: csv.Separator) -> Sheet {
     if has_stray_quote(row, separator) { fail Problem.stray_quote(reader.line) }
     if repeats_header(row, header) { fail Problem.repeated_header(reader.line) }
 
-    id = unicode.trim(row[0])
+    id = as_id(row[0])
     if seen.has(id) { fail Problem.repeated_query(reader.line, id) }
     seen.add(id)
 
@@ -424,8 +403,8 @@ fn parse_rows(text: Str, separator: csv.Separator) -> Sheet {
 
 // A joined table's header would pass for a query if the methods' names are numbers.
 fn repeats_header(row: [Text], header: [Text]) -> Bool {
-  id = unicode.trim(row[0])
-  id == unicode.trim(header[0])
+  id = as_id(row[0])
+  id == as_id(header[0])
     and not is_id_of_averages(id)
     and row[1..].map(cell => as_name(cell)).sorted()
       == header[1..].map(cell => as_name(cell)).sorted()
@@ -458,33 +437,15 @@ fn parse_header(row: [Text]) -> List<Text> {
   methods
 }
 
-// A picture shows any run of spaces as one, so names that differ only there are the same name.
-pub fn as_name(text: Str) -> Text { unicode.words(text).join(" ") }
-
 fn parse_scores(cells: [Text], methods: [Text], line: Int) -> List<Score?> {
   require cells.size == methods.size
   claim if succeeds { result.size == cells.size }
 
   var scores = List<Score?>()
   for at, cell in cells {
-    score = parse_cell(cell) catch _ { fail Problem.not_a_number(line, methods[at], cell) }
+    score = as_score(cell) catch _ { fail Problem.not_a_number(line, methods[at], cell) }
     scores.push(score)
   }
 
   scores
-}
-
-pub data NotANumber {}
-
-// Returns none for a missing score.
-pub fn parse_cell(cell: Str) -> Score? {
-  if is_missing(cell.trim()) { return none }
-  score = parse_score(cell.trim()) else fail NotANumber {}
-  score
-}
-
-fn parse_score(cell: Str) -> Score? { Score.of(try cell.to_float()) }
-
-fn is_missing(cell: Str) -> Bool {
-  cell.is_blank() or cell.lower_ascii() is "na" | "n/a" | "nan"
 }
