@@ -1,7 +1,7 @@
 // Reads one method's scores from its evaluation file, as `trec_eval -q` writes it.
 import ./cells
+import ./joining { Column }
 import ./marks
-import ./scores { Column }
 
 pub type Problem =
   | wrong_field_count(line: Int, found: Int)

@@ -6,6 +6,7 @@ import io
 import system { Disk }
 import ./comparison { Alpha, Comparison, Settings, TooFewShuffles, Top }
 import ./evaluation
+import ./joining
 import ./naming
 import ./permutation { Shuffles }
 import ./picture
@@ -86,7 +87,7 @@ fn read_evaluations(
 
   columns =
     files.map(file => parse_evaluation(file.text(), read_input(file.path(), output), measure))
-  scores.from_columns(methods, columns, missing) catch problem {
+  scores.tabulate(joining.join_columns(methods, columns), missing) catch problem {
     fail Failure { exit_code: bad_table, message: problem.message() }
   }
 }
@@ -159,7 +160,7 @@ fn parse_table(input: [u8], missing: Missing) -> scores.Table {
   }
 }
 
-fn parse_evaluation(path: Str, input: [u8], measure: Str) -> scores.Column {
+fn parse_evaluation(path: Str, input: [u8], measure: Str) -> joining.Column {
   text = input.utf8() else fail Failure { exit_code: bad_table, message: "{path} isn't UTF-8" }
   evaluation.parse(text, measure) catch problem {
     fail Failure { exit_code: bad_table, message: "{path}: {problem.message()}" }
@@ -213,8 +214,7 @@ fn run(options: Options) {
   }
 
   // Missing scores are treated as was asked, whatever they're read from.
-  claim before scores.parse(_, used) { used == options.missing }
-  claim before scores.from_columns(_, _, used) { used == options.missing }
+  claim before scores.tabulate(_, used) { used == options.missing }
 
   // The picture goes where it was asked to.
   claim before io.save_or_print(destination, _) { destination == options.out?.path() }

@@ -14,11 +14,12 @@ pub type Missing = drop | zero
 // A cell is none where its method has no score.
 pub data Row { id: Text, cells: List<Score?> }
 
-// One method's cells, by their ids, including any averages.
-pub type Column = Map<Text, Score?>
-
 // The scores as they were read, before anything is done about those that are missing.
-pub type Sheet { methods: List<Text>, rows: List<Row>, averages_rows: List<AveragesRow> }
+pub type Sheet {
+  pub readonly methods: List<Text>,
+  pub readonly rows: List<Row>,
+  averages_rows: List<AveragesRow>,
+}
   claim @methods.size >= 2 and are_distinct(@methods)
   claim every row in @rows {
     row.cells.size == @methods.size and not is_id_of_averages(row.id)
@@ -26,6 +27,24 @@ pub type Sheet { methods: List<Text>, rows: List<Row>, averages_rows: List<Avera
   claim every later in 0..@rows.size {
     every earlier in 0..later { @rows[earlier].id < @rows[later].id }
   }
+
+// Each reader has to prove the claims above of what it read.
+pub fn Sheet.new(
+  take methods: List<Text>,
+  take rows: List<Row>,
+  take averages_rows: List<AveragesRow>,
+) -> Sheet {
+  proved require methods.size >= 2 and are_distinct(methods)
+  proved require every row in rows {
+    row.cells.size == methods.size and not is_id_of_averages(row.id)
+  }
+
+  proved require every later in 0..rows.size {
+    every earlier in 0..later { rows[earlier].id < rows[later].id }
+  }
+
+  Sheet { methods, rows, averages_rows }
+}
 
 pub type Table {
   pub readonly methods: List<Text>,
@@ -115,7 +134,7 @@ spec fn has_negative(row: Row) -> Bool {
   any cell in row.cells { cell is some(score) and score < 0.0 }
 }
 
-fn tabulate(take sheet: Sheet, missing: Missing) -> Table {
+pub fn tabulate(take sheet: Sheet, missing: Missing) -> Table {
   spec given = old sheet
   spec counted = given.rows.filter(row => counts(row, missing))
 
@@ -208,74 +227,6 @@ fn refuse_negative(methods: [Text], rows: [Row]) {
 }
 
 pub fn parse(text: Str, missing: Missing = :drop) -> Table { tabulate(parse_sheet(text), missing) }
-
-// Makes the table that has these columns, with a row for each query that any of them lists.
-pub fn from_columns(methods: [Text], columns: [Column], missing: Missing) -> Table {
-  proved require methods.size == columns.size and methods.size >= 2 and are_distinct(methods)
-
-  tabulate(join_columns(methods, columns), missing)
-}
-
-fn join_columns(methods: [Text], columns: [Column]) -> Sheet {
-  proved require methods.size == columns.size and methods.size >= 2 and are_distinct(methods)
-  claim result.methods == methods
-
-  // The rows are the queries that any column lists, and each cell is from its own method's column.
-  claim every column in columns {
-    every id, _ in column {
-      is_id_of_averages(id) or any row in result.rows { row.id == id }
-    }
-  }
-
-  claim every row in result.rows {
-    any column in columns { column.has(row.id) }
-  }
-
-  claim every row in result.rows {
-    every method, column in columns {
-      if column.get(row.id) is some(cell) {
-        row.cells[method] == cell
-      } else {
-        row.cells[method] is none
-      }
-    }
-  }
-
-  ids = listed_ids(columns)
-  rows = ids.map(id => Row { id, cells: columns.map(column => cell_of(column, id)) })
-  Sheet { methods, rows, averages_rows: [] }
-}
-
-fn listed_ids(columns: [Column]) -> List<Text> {
-  claim every column in columns {
-    every id, _ in column { is_id_of_averages(id) or result.has(id) }
-  }
-
-  claim every id in result {
-    not is_id_of_averages(id) and any column in columns { column.has(id) }
-  }
-
-  claim every later in 0..result.size {
-    every earlier in 0..later { result[earlier] < result[later] }
-  }
-
-  var ids = Set<Text>()
-  for at, column in columns {
-    invariant every done in columns[..at] {
-      every id, _ in done { ids.has(id) }
-    }
-
-    invariant every id in ids {
-      any listing in columns { listing.has(id) }
-    }
-
-    for id, _ in column { ids.add(id) }
-  }
-
-  ids.keys().filter(id => not is_id_of_averages(id)).sorted()
-}
-
-fn cell_of(column: Column, id: Str) -> Score? { try column.get(id) }
 
 const separators: List<csv.Separator> = [',', '\t', ';', '|']
 
@@ -398,7 +349,7 @@ fn parse_rows(text: Str, separator: csv.Separator) -> Sheet {
 
   if rows.is_empty() { fail Problem.no_queries }
   rows.sort_by(row => row.id[..])
-  Sheet { methods, rows, averages_rows }
+  Sheet.new(methods, rows, averages_rows)
 }
 
 // A joined table's header would pass for a query if the methods' names are numbers.
