@@ -1,10 +1,9 @@
 import random
 import ./samples
-import ./scores
 
 const usual = Settings { alpha: 0.05, shuffles: 4096, seed: 1 }
 
-fn compared(text: Str) -> Comparison { compare(scores.parse(text), usual) }
+fn compared(text: Str) -> Comparison { compare(samples.read_table(text), usual) }
 
 test "the highest mean isn't crowned" {
   result = compared(samples.lucky_mean())
@@ -47,7 +46,7 @@ test "six wins in six are enough for one pair, but not once there are three pair
 }
 
 test "the fewest shuffles that are accepted can show a difference" {
-  table = scores.parse(samples.table_text("a,b,c,d,e", [(40, "5,4,3,2,1")]))
+  table = samples.read_table(samples.table_text("a,b,c,d,e", [(40, "5,4,3,2,1")]))
   expect compare(table, Settings { ..usual, shuffles: 199 }).bars.is_empty()
   expect compare(table, Settings { ..usual, shuffles: 198 }) fails TooFewShuffles {
     pair_count: 10,
@@ -74,7 +73,7 @@ test "methods that are alike test as different in about one trial in twenty, at 
       text.add("{query},{row.join(",")}\n")
     }
 
-    result = compare(scores.parse(text), Settings { alpha: 0.05, shuffles: 399, seed })
+    result = compare(samples.read_table(text), Settings { alpha: 0.05, shuffles: 399, seed })
     if result.bars != [Bar { first: 0, last: 4 }] { false_alarms += 1 }
   }
 
@@ -82,7 +81,7 @@ test "methods that are alike test as different in about one trial in twenty, at 
 }
 
 fn compared_with_top(count: Int, text: Str) -> Comparison {
-  compare(scores.parse(text), Settings { ..usual, top: Top { count } })
+  compare(samples.read_table(text), Settings { ..usual, top: Top { count } })
 }
 
 test "bars stop at the last method that's drawn, and the ties beyond it are listed" {

@@ -11,6 +11,7 @@ import ./naming
 import ./permutation { Shuffles }
 import ./picture
 import ./scores { Missing }
+import ./table_reader
 
 // Draws search methods by average rank as SVG, with bars joining those not shown to differ. FILE is
 // CSV or TSV, with a header, a row for each query, its id first, and a column for each method.
@@ -150,9 +151,10 @@ fn couldnt_write(e: io.Error) -> Failure {
 
 fn parse_table(input: [u8], missing: Missing) -> scores.Table {
   text = input.utf8() else fail Failure { exit_code: bad_table, message: "the table isn't UTF-8" }
-  scores.parse(text, missing) catch e {
+  scores.tabulate(table_reader.parse(text), missing) catch e {
     message = match e {
-      scores.Problem(problem) => problem.message()
+      scores.Refusal(refusal) => refusal.message()
+      table_reader.Problem(problem) => problem.message()
       csv.ParseError(problem) => problem.text()
     }
 

@@ -1,9 +1,11 @@
 import ./comparison { Settings, Top, compare }
 import ./samples
-import ./scores
 
 fn drawn(text: Str, top: Top? = none) -> Text {
-  svg(compare(scores.parse(text), Settings { alpha: 0.05, shuffles: 4096, seed: 1, top }), "Title")
+  svg(
+    compare(samples.read_table(text), Settings { alpha: 0.05, shuffles: 4096, seed: 1, top }),
+    "Title",
+  )
 }
 
 test "draws each method at its average rank, and each bar" {

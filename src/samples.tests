@@ -1,4 +1,10 @@
 // Tables of scores that several modules' tests use.
+import ./scores { Missing, Table }
+import ./table_reader
+
+pub fn read_table(text: Str, missing: Missing = :drop) -> Table {
+  scores.tabulate(table_reader.parse(text), missing)
+}
 
 // Each group is a number of queries, and the scores that they all have.
 pub fn table_text(methods: Str, groups: [(Int, Str)]) -> Text {

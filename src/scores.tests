@@ -1,29 +1,9 @@
-test "reads a score for each method on each query, and sorts the queries" {
-  table = parse("query,BM25, Dense  v2 \nq2,0.5,1e-3\nq1, -1 ,2\n")
-  expect table.methods == ["BM25", "Dense v2"]
-  expect table.queries
-    == [Query { id: "q1", scores: [-1.0, 2.0] }, Query { id: "q2", scores: [0.5, 0.001] }]
-  expect table.left_out.is_empty()
-}
-
-test "reads what spreadsheets and data frames write" {
-  table = parse(
-    each(
-      "query\ta\tb\nq\t1\t2\n",
-      "query;a;b\nq;1;2",
-      "query|a|b\nq|1|2",
-      ",a,b\nq,1,2\n",
-      "\u{feff}query,\"a\",b\r\n\r\nq,1,\"2\"\r\n,,\r\n",
-    )
-  )
-
-  expect table.methods == ["a", "b"]
-  expect table.queries == [Query { id: "q", scores: [1.0, 2.0] }]
-}
+import ./samples { read_table }
+import ./table_reader
 
 test "a query that one method has no score for is left out for all" {
   missing = each("", " ", "NA", "n/a", "NaN")
-  table = parse("query,a,b,c\nq1,1,{missing},3\nq2,4,5,6\n")
+  table = read_table("query,a,b,c\nq1,1,{missing},3\nq2,4,5,6\n")
   expect table.queries == [Query { id: "q2", scores: [4.0, 5.0, 6.0] }]
   expect table.left_out == ["q1"]
 }
@@ -43,321 +23,47 @@ test "each score stays with its own query and method, wherever others are missin
     }
   }
 
-  table = parse(text)
+  table = read_table(text)
   expect table.queries == kept.sorted_by(query => query.id[..])
   expect table.left_out == left_out.sorted()
 }
 
-test "a table needs two methods, each with a name of its own" {
-  expect parse("") fails Problem.too_few_methods
-  expect parse("query,a\nq,1\n") fails Problem.too_few_methods
-  expect parse("query,a, \nq,1,2\n") fails Problem.unnamed_method(3)
-  expect parse("query,a b,a  b\nq,1,2\n") fails Problem.repeated_method("a b")
-}
-
 test "a table needs a query that every method has a score for" {
-  expect parse("query,a,b\n") fails Problem.no_queries
-  expect parse("query,a,b\nq1,1,\nq2,,2\n") fails Problem.no_complete_queries
-}
-
-test "a damaged row is refused, even if it would be left out" {
-  expect parse("query,a,b\nq,1\n") fails Problem.wrong_cell_count(2, 2, 3)
-  expect parse("query,a,b\nq,1,2,3\n") fails Problem.wrong_cell_count(2, 4, 3)
-  expect parse("query,a,b\nq,1,\nq,1,2\n") fails Problem.repeated_query(3, "q")
-  expect parse("query,a,b\nq,,x\n") fails Problem.not_a_number(2, "b", "x")
-  expect parse("query,a,b\nq,inf,1\n") fails Problem.not_a_number(2, "a", "inf")
-  expect parse("query,a,b\nq,1e999,1\n") fails Problem.not_a_number(2, "a", "1e999")
-}
-
-test "a quote in a TSV's query doesn't swallow the rows below it" {
-  table = parse("query\ta\tb\n\"new york\t1\t2\nparis\t3\t4\nmonitor 27\"\t5\t6\n")
-  expect table.queries.map(query => query.id) == ["\"new york", "monitor 27\"", "paris"]
-}
-
-test "a quote in the header doesn't swallow the rows below it" {
-  expect parse("\"query\ta\tb\n27\"\t1\t2\nq\t3\t4\n").methods == ["a", "b"]
-  expect parse("query\ta\t\"b\n27\"\t1\t2\nq\t3\t4\n").methods == ["a", "\"b"]
-  expect parse("\"query,a,b\n27\",1,2\nq,3,4\n") fails Problem.stray_quote(1)
-}
-
-test "a TSV whose quoted cells span lines is told its own fault" {
-  text = "query\t\"a\nv2\"\tb\n\"two\nlines\"\t1\t2\n"
-  expect parse(text).methods == ["a v2", "b"]
-  expect parse(text + "q\t1\tx\n") fails Problem.not_a_number(5, "b", "x")
-}
-
-test "a TSV may have a phrase query" {
-  table = parse("query\ta\tb\n\"new york\" hotels\t1\t2\n")
-  expect table.queries == [Query { id: "\"new york\" hotels", scores: [1.0, 2.0] }]
-}
-
-// What a query has on one side of its number.
-table Affix | text: Str {
-  nothing   | ""
-  quote     | "\""
-  quotes    | "\"\""
-  phrase    | "\"a b\" c"
-}
-
-// Writes one query on each line, with no care for quotes, as a script's print does.
-fn printed(ids: [(Affix, Affix)], separator: Str) -> Text {
-  var text = ["query", "a", "b"].join(separator) + "\n"
-  for at, (before, after) in ids {
-    text.add("{before.text}q{at}{after.text}{separator}{at}{separator}0\n")
-  }
-
-  text
-}
-
-type Ids = List<(Affix, Affix)> where 1 <= it.size <= 6
-
-test "whatever quotes the queries have, no line's scores are lost" (ids: Ids) {
-  separator = each("\t", ",", ";", "|")
-  table = parse(printed(ids, separator)) catch _ {
-    // Only a TSV may leave its quotes as they are.
-    expect separator != "\t" and ids.any(id => id != (:nothing, :nothing))
-    return
-  }
-
-  expect table.queries.map(query => F64(query.scores[0])).sorted_by(score => score)
-    == List.filled_by(ids.size, at => F64(at))
-}
-
-// The ways that a script may print a cell, and whether they fit CSV.
-table Quoting | before: Str | after: Str   | fits: Bool {
-  bare        | ""          | ""           | true
-  quoted      | `"`         | `"`          | true
-  opening     | `"`         | ""           | false
-  closing     | ""          | `"`          | false
-  phrase      | `"`         | `" hotels`   | false
-  backslash   | `"`         | `\" screen"` | false
-}
-
-data Cell { word: Str, quoting: Quoting }
-
-fn Cell.typed(self) -> Text { "{@quoting.before}{@word}{@quoting.after}" }
-
-// With so few words, two ids often differ only in their quotes.
-type Word = paris | rome
-type QuotedIds = List<(Word, Quoting)> where 1 <= it.size <= 4
-
-test "the quotes of the whole table decide how it's read, in any order of its rows" (
-  drawn: QuotedIds,
-) {
-  separator = each("\t", ",")
-  var header: List<Cell> = ["query", "a", "b"].map(word => Cell { word, quoting: :bare })
-  header[each(0..3)].quoting = each(Quoting.all)
-  ids = drawn.map(((word, quoting)) => Cell { word: word.name, quoting })
-
-  all_fit = (header + ids).all(cell => cell.quoting.fits)
-  meant = (header + ids).map(cell => if all_fit { "{cell.word}" } else { cell.typed() })
-  is_readable = (all_fit or separator == "\t") and Set.of(meant[3..]).size == ids.size
-
-  rows = ids.map(id => "{id.typed()}{separator}1{separator}2")
-  for first in 0..rows.size {
-    turned = rows[first..] + rows[..first]
-    for order in [turned, turned.reversed()] {
-      text = "{header.map(cell => cell.typed()).join(separator)}\n{order.join("\n")}"
-      table = parse(text) catch _ {
-        expect not is_readable
-        continue
-      }
-
-      expect is_readable and table.methods == meant[1..3]
-      expect table.queries.map(query => query.id) == meant[3..].sorted()
-    }
-  }
-}
-
-test "a query that's properly quoted is read as it was meant" {
-  separator = each("\t", ",", ";", "|")
-  id = each("\"new york\" hotels", "27\"", "a{separator}b", "two\nlines")
-  quoted = "\"{id.replace("\"", "\"\"")}\""
-  table = parse("\"query\"{separator}\"a\"{separator}\"b\"\n{quoted}{separator}1{separator}2\n")
-  expect table.methods == ["a", "b"] and table.queries == [Query { id, scores: [1.0, 2.0] }]
-}
-
-test "a TSV may have commas in its names and ids" {
-  table = parse("query\tBM25,0.9,0.4\tDPR\nparis, france\t1\t2\n")
-  expect table.methods == ["BM25,0.9,0.4", "DPR"]
-  expect table.queries == [Query { id: "paris, france", scores: [1.0, 2.0] }]
-  expect parse("query\tBM25,k1,b\tBM25,k2,b\nq,1\t1\t2\n").methods == ["BM25,k1,b", "BM25,k2,b"]
-}
-
-table Mark  | text: Str {
-  tab       | "\t"
-  comma     | ","
-  semicolon | ";"
-  bar       | "|"
-}
-
-test "names and ids may have any separator but the table's own" (
-  own: Mark,
-  marks: [List<Mark>; 4],
-) {
-  texts =
-    marks.map(group => group.filter(mark => mark != own).map(mark => "x{mark.text}y").join(""))
-  rows: List<List<Text>> = [
-    ["query", "a{texts[0]}", "b{texts[1]}"],
-    ["p{texts[2]}", "1", "2"],
-    ["q{texts[3]}", "3", "4"],
-  ]
-  table = parse(rows.map(row => row.join(own.text)).join("\n"))
-  expect table.methods == rows[0][1..].map(name => name.replace("\t", " "))
-  expect table.queries
-    == [Query { id: rows[1][0], scores: [1.0, 2.0] }, Query { id: rows[2][0], scores: [3.0, 4.0] }]
-}
-
-test "a spreadsheet's table may start below its first row" {
-  expect parse(",,\nquery,a,b\nq,1,2\n").methods == ["a", "b"]
-}
-
-test "a byte-order mark is ignored at the start of a row, and kept inside a cell" {
-  expect parse("query,a,b\nq,1,2\n\u{feff}q,1,2\n") fails Problem.repeated_query(3, "q")
-  table = parse("query,a,b\n\u{feff}\"x\n\u{feff}y\",1,2\n\"\u{feff}z\",1,2\n")
-  expect table.queries.map(query => query.id) == ["x\n\u{feff}y", "\u{feff}z"]
-}
-
-test "a score that's only a no-break space is missing" {
-  expect parse("query,a,b\nq1,1,2\nq2,\u{a0},2\n").left_out == ["q2"]
-}
-
-test "a cell that looks empty is read as an empty one, wherever it is" {
-  blank = each("", " ", "\u{a0}", "\u{3000} ", "\u{200b}", "\u{feff}")
-  var lines: List<Text> = ["query,a,b", "q1,1,2", "q2,{blank},2"]
-  lines.insert(each(0..=3), List.filled(each(1..=4), "{blank}").join(","))
-  table = parse(lines.join("\n"))
-  expect table.methods == ["a", "b"] and table.left_out == ["q2"]
-  expect table.queries == [Query { id: "q1", scores: [1.0, 2.0] }]
-  expect parse("query,a,{blank}\nq,1,2\n") fails Problem.unnamed_method(3)
-}
-
-test "a row of averages is checked as any other row is" {
-  expect parse("query,a,b\nq,1,2\nall,1\n") fails Problem.wrong_cell_count(3, 2, 3)
-  expect parse("query,a,b\nq,1,2\nall,,inf\n") fails Problem.not_a_number(3, "b", "inf")
-  expect parse("query,a,b\nq,1,2\nall,1,2\nall,1,2\n") fails Problem.repeated_query(4, "all")
-}
-
-test "a row of averages is known by its line in the file, and a row of blank cells isn't one" {
-  table = parse("\nquery,a,b\n\"two\nlines\",1,2\n,,\n\n\" Mean \",1,2\n")
-  expect table.averages_rows == [AveragesRow { line: 7, id: "Mean" }]
-}
-
-test "an id that only contains a word for averages is a query, and a method may have that name" {
-  id = each("all inclusive", "overall", "means", "avg.", "a mean", "total")
-  table = parse("average,all,mean\n{id},0.5,0.4\n")
-  expect table.methods == ["all", "mean"] and table.averages_rows.is_empty()
-  expect table.queries == [Query { id, scores: [0.5, 0.4] }]
-}
-
-test "an id with any quotes but one pair around a word for averages is a query, as it's typed" {
-  id = each(`"`, `"mean`, `mean"`, `""mean""`, `"""`, `'mean'`, `"means"`, `"all" in`)
-  table = parse("query\ta\tb\n27\" monitor\t1\t2\n{id}\t1\t2\n")
-  expect table.queries.any(query => query.id == id) and table.averages_rows.is_empty()
-}
-
-test "a space outside the quotes of a row of averages leaves a TSV's other quotes as they were" {
-  table = parse("query\t\"a\"\tb\nq\t1\t2\n \"avg\" \t1\t2\n")
-  expect table.methods == ["a", "b"] and table.averages_rows == [AveragesRow { line: 3, id: "avg" }]
-
-  // The header isn't such a row, whatever its first cell is.
-  expect parse("\n \"avg\" \t\"a\"\tb\nq\t1\t2\n").methods == ["\"a\"", "b"]
-}
-
-test "the first row is the header and the first column has the ids, even if they look like scores" {
-  table = parse("0.1,0.2,0.3\n0.4,0.5,0.6\n")
-  expect table.methods == ["0.2", "0.3"]
-  expect table.queries == [Query { id: "0.4", scores: [0.5, 0.6] }]
-}
-
-test "names and ids that only look alike are different" {
-  table = parse("query,caf\u{e9},cafe\u{301}\ncaf\u{e9},1,2\ncafe\u{301},3,4\n")
-  expect table.methods.size == 2 and table.queries.size == 2
+  expect read_table("query,a,b\n") fails table_reader.Problem.no_queries
+  expect read_table("query,a,b\nq1,1,\nq2,,2\n") fails Refusal.no_complete_queries
 }
 
 test "a missing score can count as 0, unless its query has no score at all" {
   missing = each("", " ", "NA", "n/a", "NaN")
-  table = parse("query,a,b,c\nq1,1,{missing},3\nq2,4,5,0\nq3,NA,{missing},\n", :zero)
+  table = read_table("query,a,b,c\nq1,1,{missing},3\nq2,4,5,0\nq3,NA,{missing},\n", :zero)
   expect table.queries
     == [Query { id: "q1", scores: [1.0, 0.0, 3.0] }, Query { id: "q2", scores: [4.0, 5.0, 0.0] }]
   expect table.left_out == ["q3"] and table.filled_counts == [0, 1, 0]
 }
 
 test "with zeros filled in, no query has to be complete, but each method needs a score" {
-  expect parse("query,a,b\nq1,1,\nq2,,2\n", :zero).filled_counts == [1, 1]
-  expect parse("query,a,b\nq1,1,\nq2,2,\nall,1,2\n", :zero) fails Problem.no_scores("b")
-  expect parse("query,a,b\nq1,NA,NA\n", :zero) fails Problem.no_scores("a")
-  expect parse("query,a,b\nall,1,2\n", :zero) fails Problem.no_queries
+  expect read_table("query,a,b\nq1,1,\nq2,,2\n", :zero).filled_counts == [1, 1]
+  expect read_table("query,a,b\nq1,1,\nq2,2,\nall,1,2\n", :zero) fails Refusal.no_scores("b")
+  expect read_table("query,a,b\nq1,NA,NA\n", :zero) fails Refusal.no_scores("a")
+  expect read_table("query,a,b\nall,1,2\n", :zero) fails table_reader.Problem.no_queries
 }
 
 test "a 0 isn't filled in if any query's score is negative" {
-  expect parse("query,a,b,c\nq,1,,-1e-300\n r ,1,1,1\n", :zero) fails Problem.negative("q", "c")
-  expect parse("query,a,b\nq1,1,\nq2,-1,2\n", :zero) fails Problem.negative("q2", "a")
+  expect read_table("query,a,b,c\nq,1,,-1e-300\n r ,1,1,1\n", :zero) fails Refusal.negative(
+    "q",
+    "c",
+  )
+  expect read_table("query,a,b\nq1,1,\nq2,-1,2\n", :zero) fails Refusal.negative("q2", "a")
 
   // The commas in these names and ids mislead the guess at the separator.
-  expect parse(
+  expect read_table(
     "query\ta,1,2\tb,1,2\nq,1,2,3,4\t-1\t\nr,1,2,3,4\t1\t1\n",
     :zero,
-  ) fails Problem.negative("q,1,2,3,4", "a,1,2")
+  ) fails Refusal.negative("q,1,2,3,4", "a,1,2")
 }
 
 test "a negative score is accepted where nothing is filled in, and -0 isn't negative" {
-  expect parse("query,a,b\nq1,1,-1\nq2,NA,\nall,1,NA\n", :zero).filled_counts == [0, 0]
-  expect parse("query,a,b\nq1,1,-1\nq2,1,\n", :drop).filled_counts == [0, 0]
-  expect parse("query,a,b\nq1,1,2\nq2,-0.0,\nall,-1,NA\n", :zero).filled_counts == [0, 1]
-}
-
-test "a bad header is told of, even if another separator would read it as a table with no rows" {
-  expect parse("query\ta\t\tb;x\tc\td;x\n") fails Problem.unnamed_method(3)
-}
-
-// `1` and `1.0` are the same score, but different names.
-table HeaderWord | typed: Str | name: Str {
-  one            | "1"        | "1"
-  padded_one     | "\u{a0}1 " | "1"
-  two            | "2"        | "2"
-  quoted_two     | `"2"`      | "2"
-  decimal_one    | "1.0"      | "1.0"
-  missing        | "NA"       | "NA"
-  words          | "a b"      | "a b"
-  spaced_words   | "a  b"     | "a b"
-}
-
-// The header's first cell, a row's id, and whether the row is a header if the names follow.
-table Corner | first: Str | id: Str     | is_repeat: Bool {
-  same       | "query"    | "query"     | true
-  padded     | " query"   | "query "    | true
-  quoted     | "query"    | `"query"`   | true
-  number     | "0"        | "0"         | true
-  capitals   | "query"    | "Query"     | false
-  spaced     | "query id" | "query  id" | false
-  blank      | ""         | ""          | false
-  averages   | "mean"     | "mean"      | false
-}
-
-test "a row is refused as a header just if it has the header's cells, and is otherwise read as any" (
-  names: [HeaderWord; 2],
-  is_tsv: Bool,
-) {
-  if names[0].name == names[1].name { return }
-  corner = each(Corner.all)
-  cells = [each(HeaderWord.all), each(HeaderWord.all)]
-  separator = if is_tsv { "\t" } else { "," }
-  header = [corner.first, names[0].typed, names[1].typed].join(separator)
-  row = [corner.id, cells[0].typed, cells[1].typed].join(separator)
-  below = "\nq{separator}1{separator}2\n{row}\n"
-
-  has_names = names.all(name => cells.any(cell => cell.name == name.name))
-  expected = if corner.is_repeat and has_names {
-    "line 3 repeats the header"
-  } else {
-    outcome(["topic", names[0].typed, names[1].typed].join(separator) + below)
-  }
-
-  expect outcome(header + below) == expected
-}
-
-fn outcome(text: Str) -> Text {
-  table = parse(text) catch Problem(problem) { return problem.message() }
-  "{table.queries} {table.left_out} {table.averages_rows}"
+  expect read_table("query,a,b\nq1,1,-1\nq2,NA,\nall,1,NA\n", :zero).filled_counts == [0, 0]
+  expect read_table("query,a,b\nq1,1,-1\nq2,1,\n", :drop).filled_counts == [0, 0]
+  expect read_table("query,a,b\nq1,1,2\nq2,-0.0,\nall,-1,NA\n", :zero).filled_counts == [0, 1]
 }
