@@ -1,7 +1,7 @@
 // Reads one method's scores from its evaluation file, as `trec_eval -q` writes it.
+import ./byte_order_marks
 import ./cells
 import ./joining { Column }
-import ./marks
 
 pub type Problem =
   | wrong_field_count(line: Int, found: Int)
@@ -52,7 +52,7 @@ const separators = ascii_set(" \t")
 // Returns none for a blank line.
 fn parse_entry(text: Str, line: Int) -> Entry? {
   if text.is_blank() { return none }
-  fields = marks.trim(text).split_in(separators).filter(field => not field.is_empty())
+  fields = byte_order_marks.strip(text).split_in(separators).filter(field => not field.is_empty())
   [measure, id, value] = fields else fail Problem.wrong_field_count(line, fields.size)
   Entry { line, measure, id: cells.as_id(id), value }
 }
