@@ -4,12 +4,14 @@ import cli
 import csv
 import io
 import system { Disk }
-import ./comparison { Alpha, Comparison, Settings, TooFewShuffles, Top }
+import ./comparison { Alpha, Settings, Top }
 import ./evaluation
+import ./failure { Failure }
 import ./joining
 import ./naming
 import ./permutation { Shuffles }
 import ./picture
+import ./reports
 import ./scores { Missing }
 import ./table_reader
 
@@ -37,12 +39,6 @@ Options is cli.Cli {
   top as "--top N"
 }
 
-data Failure { exit_code: u8, message: Text }
-
-const bad_table: u8 = 1
-const bad_command: u8 = 2
-const output_lost: u8 = 3
-
 // No file is written but the picture.
 claim never uses files except [files.read, io.save_or_print]
 
@@ -65,7 +61,7 @@ fn read_scores(options: Options) -> scores.Table {
 
   if options.files.size > 1 {
     message = "a table is one file: to read each method's evaluation file, add --measure NAME"
-    fail Failure { exit_code: bad_command, message }
+    fail Failure.bad_command(message)
   }
 
   parse_table(read_input(options.files.first()?.path(), output), options.missing)
@@ -79,24 +75,22 @@ fn read_evaluations(
 ) -> scores.Table {
   if files.size < 2 or files.any(file => file.path() is none) {
     message = "--measure takes two or more files, one for each method, and - can't be among them"
-    fail Failure { exit_code: bad_command, message }
+    fail Failure.bad_command(message)
   }
 
   methods = naming.method_names(files.map(file => "{file.text()}")) catch problem {
-    fail Failure { exit_code: bad_command, message: problem.message() }
+    fail Failure.bad_command(problem.message())
   }
 
   columns =
     files.map(file => parse_evaluation(file.text(), read_input(file.path(), output), measure))
   scores.tabulate(joining.join_columns(methods, columns), missing) catch problem {
-    fail Failure { exit_code: bad_table, message: problem.message() }
+    fail Failure.bad_input(problem.message())
   }
 }
 
 fn read_input(input: Path?, output: Path?) -> List<u8> {
-  read_unless_output(input, output) catch io.Error(e) {
-    fail Failure { exit_code: bad_command, message: "{e}" }
-  }
+  read_unless_output(input, output) catch io.Error(e) { fail Failure.bad_command("{e}") }
 }
 
 fn read_unless_output(input: Path?, output: Path?) -> List<u8> {
@@ -116,7 +110,7 @@ fn refuse_as_output(input: io.Stat?, output: Path?) {
   // If the output can't be looked at, saving it will fail and say why.
   existing = io.stat(path) catch _ { none }
   if input is some(source) and existing is some(target) and source.is_same_file(target) {
-    fail Failure { exit_code: bad_command, message: "--out is the input file" }
+    fail Failure.bad_command("--out is the input file")
   }
 }
 
@@ -127,10 +121,10 @@ fn refuse_unless_replaceable(output: Path?) {
 
   refusal = "--out won't replace \"{path}\", which isn't an SVG picture"
   is_replaceable = is_empty_or_picture(path) catch e {
-    fail Failure { exit_code: bad_command, message: "{refusal} that can be read: {e.reason}" }
+    fail Failure.bad_command("{refusal} that can be read: {e.reason}")
   }
 
-  if not is_replaceable { fail Failure { exit_code: bad_command, message: refusal } }
+  if not is_replaceable { fail Failure.bad_command(refusal) }
 }
 
 // A link such as /dev/stdout may lead to a file, but a save doesn't follow it to replace that.
@@ -145,12 +139,10 @@ fn is_empty_or_picture(file: Path) -> Bool {
   size == 0 or start[..size].starts_with("<svg") or start[..size].starts_with("<?xml")
 }
 
-fn couldnt_write(e: io.Error) -> Failure {
-  Failure { exit_code: output_lost, message: "couldn't write the picture: {e}" }
-}
+fn couldnt_write(e: io.Error) -> Failure { Failure.output_lost("couldn't write the picture: {e}") }
 
 fn parse_table(input: [u8], missing: Missing) -> scores.Table {
-  text = input.utf8() else fail Failure { exit_code: bad_table, message: "the table isn't UTF-8" }
+  text = input.utf8() else fail Failure.bad_input("the table isn't UTF-8")
   scores.tabulate(table_reader.parse(text), missing) catch e {
     message = match e {
       scores.Refusal(refusal) => refusal.message()
@@ -158,47 +150,15 @@ fn parse_table(input: [u8], missing: Missing) -> scores.Table {
       csv.ParseError(problem) => problem.text()
     }
 
-    fail Failure { exit_code: bad_table, message }
+    fail Failure.bad_input(message)
   }
 }
 
 fn parse_evaluation(path: Str, input: [u8], measure: Str) -> joining.Column {
-  text = input.utf8() else fail Failure { exit_code: bad_table, message: "{path} isn't UTF-8" }
+  text = input.utf8() else fail Failure.bad_input("{path} isn't UTF-8")
   evaluation.parse(text, measure) catch problem {
-    fail Failure { exit_code: bad_table, message: "{path}: {problem.message()}" }
+    fail Failure.bad_input("{path}: {problem.message()}")
   }
-}
-
-fn report_left_out(table: scores.Table) {
-  for row in table.averages_rows {
-    id = system.unquoted_line(row.id)
-    Log.line("tiebars: left out line {row.line} (\"{id}\"), which looks like a row of averages")
-  }
-
-  for id in table.left_out {
-    Log.line("tiebars: left out query {id}, which lacks a score")
-  }
-}
-
-fn report_filled(table: scores.Table) {
-  counts = List.filled_by(table.methods.size, at => (table.methods[at], table.filled_counts[at]))
-  for (name, count) in counts.filter(((_, count)) => count > 0).sorted() {
-    filled = "{count.with_noun("missing score")} of {name}"
-    Log.line("tiebars: counted {system.unquoted_line(filled)} as 0")
-  }
-}
-
-fn report_outsiders(compared: Comparison) {
-  for standing in compared.outsiders() {
-    name = system.unquoted_line(standing.name)
-    Log.line("tiebars: {name} is outside the top {compared.drawn_count}")
-  }
-}
-
-fn advice(shortage: TooFewShuffles) -> Text {
-  pairs = shortage.pair_count.with_noun("pair", "pairs")
-  needed = shortage.needed else return "--alpha is too small to share among {pairs} of methods"
-  "too few shuffles to show any difference among {pairs} of methods: --shuffles must be at least {needed}"
 }
 
 fn default_title(measure: Str?) -> Text {
@@ -224,8 +184,8 @@ fn run(options: Options) {
   table = read_scores(options)
   output = options.out?.path()
   refuse_unless_replaceable(output)
-  report_left_out(table)
-  report_filled(table)
+  reports.log_left_out(table)
+  reports.log_filled(table)
 
   settings = Settings {
     alpha: options.alpha,
@@ -235,7 +195,7 @@ fn run(options: Options) {
   }
 
   compared = comparison.compare(table, settings) catch shortage {
-    fail Failure { exit_code: bad_command, message: advice(shortage) }
+    fail Failure.bad_command(reports.advice(shortage))
   }
 
   svg = picture.svg(compared, options.title else default_title(options.measure))
@@ -243,13 +203,13 @@ fn run(options: Options) {
   // Comparing can take minutes, and the file may have changed meanwhile.
   refuse_unless_replaceable(output)
   io.save_or_print(output, add => add(svg)) catch e { fail couldnt_write(e) }
-  report_outsiders(compared)
+  reports.log_outsiders(compared)
 }
 
 fn main() -> u8 {
   options = cli.read<Options>("tiebars") catch e { return cli.report(e) }
   run(options) catch failure {
-    return io.report(failure.exit_code, "tiebars: {system.unquoted_line(failure.message)}")
+    return io.report(failure.exit_code(), "tiebars: {system.unquoted_line(failure.message())}")
   }
 
   0
