@@ -1,5 +1,6 @@
 // Chooses the bars. A method is named by its place in the order of average rank, and
 // `differ(a, b)` says whether the methods at places a < b tested as different.
+import ./pairs { Pair, all_pairs }
 
 // A bar joins every method from `first` to `last`.
 pub data Bar { first: Size, last: Size } where first < last
@@ -70,11 +71,7 @@ fn can_join(first: Size, newcomer: Size, differ: pure fn(Int, Int) -> Bool) -> B
 
 // Returns the pairs that don't differ and yet share no bar. That happens when a bar between them
 // would take in two methods that do differ.
-pub fn hidden_ties(
-  count: Size,
-  bars: [Bar],
-  differ: pure fn(Int, Int) -> Bool,
-) -> List<(Int, Int)> {
+pub fn hidden_ties(count: Size, bars: [Bar], differ: pure fn(Int, Int) -> Bool) -> List<Pair> {
   claim every a in 0..count {
     every b in a + 1..count { differ(a, b) or are_joined(bars, a, b) or result.has((a, b)) }
   }
@@ -83,36 +80,7 @@ pub fn hidden_ties(
     0 <= tie.0 < tie.1 < count and not differ(tie.0, tie.1) and not are_joined(bars, tie.0, tie.1)
   }
 
-  pairs(count).filter(((a, b)) => not differ(a, b) and not are_joined(bars, a, b))
+  all_pairs(count).filter(((a, b)) => not differ(a, b) and not are_joined(bars, a, b))
 }
 
 pub fn are_joined(bars: [Bar], a: Int, b: Int) -> Bool { bars.any(bar => bar.joins(a, b)) }
-
-pub fn pair_count(count: Size) -> Size {
-  claim result == pairs(count).size
-
-  count * (count - 1) / 2
-}
-
-// Returns each pair of places once, with the better place first.
-pub fn pairs(count: Size) -> List<(Int, Int)> {
-  claim every a in 0..count {
-    every b in a + 1..count { result.has((a, b)) }
-  }
-
-  claim 2 * result.size == count * (count - 1)
-  claim every pair in result { 0 <= pair.0 < pair.1 < count }
-  claim every later in 0..result.size {
-    every earlier in 0..later { result[earlier] != result[later] }
-  }
-
-  var found = List<(Int, Int)>()
-  for first in 0..count {
-    invariant every pair in found { pair.0 < first }
-    invariant 2 * found.size == first * (2 * count - first - 1)
-
-    for second in first + 1..count { found.push((first, second)) }
-  }
-
-  found
-}

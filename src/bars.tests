@@ -38,5 +38,3 @@ test "for every outcome among five methods, the bars are the longest that are al
     expect find(5, (a, b) => differs_in(outcomes, a, b)) == longest
   }
 }
-
-expect pairs(3) == [(0, 1), (0, 2), (1, 2)]

@@ -1,6 +1,6 @@
 // The picture's sentences: how it was made, and what the number line can't say.
-import ./bars
 import ./comparison { Comparison }
+import ./pairs { Pair, pair_count }
 
 pub fn summary(comparison: Comparison) -> Text {
   queries = comparison.query_count.with_noun("query", "queries")
@@ -28,23 +28,25 @@ pub fn warnings(comparison: Comparison) -> List<Text> {
   found
 }
 
-// A pair is leading if either of its methods is drawn.
-pub type Pairs = leading | outside
+// Which pairs a list covers. A pair is leading if either of its methods is drawn.
+pub type Scope = leading | outside
 
-fn pairs_of(comparison: Comparison, a: Int, b: Int) -> Pairs {
-  if min(a, b) < comparison.drawn_count { :leading } else { :outside }
+fn scope_of(comparison: Comparison, pair: Pair) -> Scope {
+  if min(pair.0, pair.1) < comparison.drawn_count { :leading } else { :outside }
 }
 
-pub fn hidden_ties(comparison: Comparison, pairs: Pairs) -> List<Text> {
-  comparison.hidden_ties
-    .filter(((a, b)) => pairs_of(comparison, a, b) == pairs)
-    .map(((a, b)) => "{name(comparison, a)} ≈ {name(comparison, b)}")
+pub fn hidden_ties(comparison: Comparison, scope: Scope) -> List<Text> {
+  listed(comparison, comparison.hidden_ties, "≈", scope)
 }
 
-pub fn reversals(comparison: Comparison, pairs: Pairs) -> List<Text> {
-  comparison.reversals()
-    .filter(((a, b)) => pairs_of(comparison, a, b) == pairs)
-    .map(((a, b)) => "{name(comparison, b)} > {name(comparison, a)}")
+pub fn reversals(comparison: Comparison, scope: Scope) -> List<Text> {
+  listed(comparison, comparison.reversals, ">", scope)
+}
+
+fn listed(comparison: Comparison, pairs: [Pair], sign: Str, scope: Scope) -> List<Text> {
+  pairs
+    .filter(pair => scope_of(comparison, pair) == scope)
+    .map(((a, b)) => "{name(comparison, a)} {sign} {name(comparison, b)}")
 }
 
 // A name that may have right-to-left text goes between Unicode's isolate marks, or it could change
@@ -58,7 +60,7 @@ pub const grid_key = "Queries that the row's method won–tied–lost against th
 
 pub fn procedure(comparison: Comparison) -> Text {
   settings = comparison.settings
-  pairs = bars.pair_count(comparison.standings.size).with_noun("pair", "pairs")
+  pairs = pair_count(comparison.standings.size).with_noun("pair", "pairs")
   "Two-sided paired permutation tests on the scores, with up to {settings.shuffles.with_commas()} "
     + "shuffles and seed {settings.seed}. P-values have Holm's correction for {pairs}, and a pair "
     + "differs if p ≤ {settings.alpha.text().without_trailing_zeros()}."

@@ -4,6 +4,7 @@ import parallel
 import ./bars { Bar }
 import ./cells { Score }
 import ./holm
+import ./pairs { Pair, all_pairs, pair_count }
 import ./permutation { Fraction, Probability, Shuffles }
 import ./ranks { Record }
 import ./scores { Table }
@@ -48,7 +49,9 @@ pub type Comparison {
   pub readonly drawn_count: Size,
   pub readonly grid: List<List<Matchup>>,
   pub readonly bars: List<Bar>,
-  pub readonly hidden_ties: List<(Int, Int)>,
+  pub readonly hidden_ties: List<Pair>,
+  // In these, the first method tested as better, though it isn't ahead on average rank.
+  pub readonly reversals: List<Pair>,
 }
   claim @grid.size == @standings.size and every row in @grid { row.size == @standings.size }
   // The methods are in order of average rank, and then of name.
@@ -91,6 +94,15 @@ pub type Comparison {
     every b in a + 1..@grid.size {
       @hidden_ties.has((a, b))
         == (@grid[a][b].verdict is :not_shown_to_differ and not share_a_bar(@bars, a, b))
+    }
+  }
+  // Any test that goes against the average ranks is listed, and nothing else is.
+  claim every (a, b) in @reversals {
+    0 <= a < @grid.size and 0 <= b < @grid.size and is_reversal(@standings, @grid, a, b)
+  }
+  claim every b in 0..@grid.size {
+    every a in 0..@grid.size {
+      if is_reversal(@standings, @grid, a, b) { @reversals.has((a, b)) }
     }
   }
 
@@ -151,6 +163,19 @@ spec fn share_a_bar(drawn: [Bar], a: Int, b: Int) -> Bool {
   any bar in drawn { bar.first <= a and b <= bar.last }
 }
 
+spec fn is_reversal(
+  standings: [Standing],
+  grid: [List<Matchup>],
+  better: Int,
+  beaten: Int,
+) -> Bool {
+  require grid.size == standings.size and every row in grid { row.size == standings.size }
+  require 0 <= better < grid.size, 0 <= beaten < grid.size
+
+  grid[beaten][better].verdict is :worse
+    and standings[beaten].doubled_rank_total <= standings[better].doubled_rank_total
+}
+
 // No pair could test as different, whatever its scores. `needed` is none if no number would do.
 pub data TooFewShuffles { pair_count: Size, needed: Int? }
 
@@ -161,10 +186,10 @@ spec fn has_too_few_shuffles(pair_count: Int, settings: Settings) -> Bool {
 }
 
 pub fn compare(table: Table, settings: Settings) -> Comparison {
-  claim fails == has_too_few_shuffles(bars.pairs(table.methods.size).size, settings)
+  claim fails == has_too_few_shuffles(all_pairs(table.methods.size).size, settings)
 
   // A refusal comes before any work that grows with the number of pairs.
-  claim if fails { rank never called and bars.pairs never called }
+  claim if fails { rank never called and all_pairs never called }
 
   claim if succeeds {
     result.query_count == table.queries.size and result.standings.size == table.methods.size
@@ -196,7 +221,7 @@ pub fn compare(table: Table, settings: Settings) -> Comparison {
   // Each pair gets the p-value of a test on its own two methods' scores, corrected for all the
   // pairs.
   claim if succeeds {
-    pairs = bars.pairs(table.methods.size)
+    pairs = all_pairs(table.methods.size)
     corrected = holm.correct(
       pairs.map(
         ((a, b)) => permutation.p_value(
@@ -211,7 +236,7 @@ pub fn compare(table: Table, settings: Settings) -> Comparison {
 
   // Of two methods that differ, the better is the one that their test favors.
   claim if succeeds {
-    every (a, b) in bars.pairs(table.methods.size) {
+    every (a, b) in all_pairs(table.methods.size) {
       is_favored = permutation.favors_first(
         paired_scores(table, result.standings[a].column, result.standings[b].column)
       )
@@ -219,16 +244,16 @@ pub fn compare(table: Table, settings: Settings) -> Comparison {
     }
   }
 
-  check_shuffles(bars.pair_count(table.methods.size), settings)
+  check_shuffles(pair_count(table.methods.size), settings)
   standings = rank(table)
   count = standings.size
   p_values = test_pairs(table, standings, settings)
   grid = fill_grid(table, standings, p_values, settings.alpha)
 
   drawn_count = if settings.top is some(top) { min(top.count, count) } else { count }
-  found = bars.find(drawn_count, (a, b) => grid[a][b].verdict is not :not_shown_to_differ)
-  hidden_ties =
-    bars.hidden_ties(count, found, (a, b) => grid[a][b].verdict is not :not_shown_to_differ)
+  found = bars.find(drawn_count, (a, b) => grid[a][b].differs())
+  hidden_ties = bars.hidden_ties(count, found, (a, b) => grid[a][b].differs())
+  reversals = find_reversals(standings, grid)
   Comparison {
     settings,
     query_count: table.queries.size,
@@ -239,6 +264,7 @@ pub fn compare(table: Table, settings: Settings) -> Comparison {
     grid,
     bars: found,
     hidden_ties,
+    reversals,
   }
 }
 
@@ -256,9 +282,9 @@ fn rank(table: Table) -> List<Standing> {
   standings
 }
 
-// Returns the corrected p-value of each pair of places, in the order of `bars.pairs`.
+// Returns the corrected p-value of each pair of places, in the order of `all_pairs`.
 fn test_pairs(table: Table, standings: [Standing], settings: Settings) -> List<Probability> {
-  pairs = bars.pairs(standings.size)
+  pairs = all_pairs(standings.size)
 
   // Every pair starts from the same seed, so that other methods don't change its draws. Holm's
   // correction holds however the tests depend on each other.
@@ -279,7 +305,7 @@ fn fill_grid(
 ) -> List<List<Matchup>> {
   proved require places_each_method(table, standings)
   claim has_true_records(table, standings, result)
-  claim every (a, b) in bars.pairs(standings.size) {
+  claim every (a, b) in all_pairs(standings.size) {
     result[a][b].verdict
       != if permutation.favors_first(
         paired_scores(table, standings[a].column, standings[b].column)
@@ -290,7 +316,7 @@ fn fill_grid(
       }
   }
 
-  claim every at, (a, b) in bars.pairs(standings.size) { result[a][b].p_value == p_values[at] }
+  claim every at, (a, b) in all_pairs(standings.size) { result[a][b].p_value == p_values[at] }
   claim every a in 0..result.size {
     every b in 0..result.size { are_mirrors(result[a][b], result[b][a]) }
   }
@@ -308,7 +334,7 @@ fn fill_grid(
   }
 
   var grid = List.filled(standings.size, List.filled(standings.size, against_itself))
-  pairs = bars.pairs(standings.size)
+  pairs = all_pairs(standings.size)
   for at, (a, b) in pairs {
     invariant grid.size == standings.size and every row in grid { row.size == standings.size }
     invariant every done, (i, j) in pairs[..at] { grid[i][j].p_value == p_values[done] }
@@ -324,6 +350,35 @@ fn fill_grid(
   }
 
   grid
+}
+
+// The picture lists these in this order, which is by the place of the method that was beaten.
+fn find_reversals(standings: [Standing], grid: [List<Matchup>]) -> List<Pair> {
+  proved require grid.size == standings.size and every row in grid { row.size == standings.size }
+  proved require every a in 0..grid.size {
+    every b in 0..grid.size { are_mirrors(grid[a][b], grid[b][a]) }
+  }
+
+  claim every (a, b) in result {
+    0 <= a < grid.size and 0 <= b < grid.size and is_reversal(standings, grid, a, b)
+  }
+
+  claim every b in 0..grid.size {
+    every a in 0..grid.size {
+      if is_reversal(standings, grid, a, b) { result.has((a, b)) }
+    }
+  }
+
+  var found = List<Pair>()
+  for b, beaten in standings {
+    for a, better in standings {
+      if grid[a][b].verdict is :better and better.doubled_rank_total >= beaten.doubled_rank_total {
+        found.push((a, b))
+      }
+    }
+  }
+
+  found
 }
 
 // With too few shuffles, one bar would join every method and say nothing about the scores.
@@ -363,6 +418,8 @@ fn matchup(table: Table, method: Size, rival: Size, p_value: Probability, alpha:
   Matchup { record: ranks.record(table, method, rival), p_value, verdict }
 }
 
+fn Matchup.differs(self) -> Bool { @verdict is not :not_shown_to_differ }
+
 // The same matchup, from the rival's side.
 fn Matchup.mirrored(self) -> Matchup {
   claim are_mirrors(self, result)
@@ -401,40 +458,9 @@ pub fn Comparison.average_rank(self, place: Size) -> F64 {
   F64(@standings[place].doubled_rank_total) / F64(2 * @query_count)
 }
 
-// Returns each pair whose second method tested as better, though it isn't ahead on average rank.
-pub fn Comparison.reversals(self) -> List<(Int, Int)> {
-  claim every (a, b) in result {
-    0 <= a < @grid.size and 0 <= b < @grid.size and is_reversal(self, a, b)
-  }
-
-  claim every a in 0..@grid.size {
-    every b in 0..@grid.size {
-      if is_reversal(self, a, b) { result.has((a, b)) }
-    }
-  }
-
-  var found = List<(Int, Int)>()
-  for a, beaten in @standings {
-    for b, better in @standings {
-      if @grid[b][a].verdict is :better and better.doubled_rank_total >= beaten.doubled_rank_total {
-        found.push((a, b))
-      }
-    }
-  }
-
-  found
-}
-
-spec fn is_reversal(comparison: Comparison, a: Int, b: Int) -> Bool {
-  require 0 <= a < comparison.grid.size, 0 <= b < comparison.grid.size
-
-  comparison.grid[a][b].verdict is :worse
-    and comparison.standings[a].doubled_rank_total <= comparison.standings[b].doubled_rank_total
-}
-
 // True if even a method that won every query wouldn't test as different from the others.
 pub fn Comparison.has_too_few_queries(self) -> Bool {
-  pairs = bars.pairs(@standings.size)
-  holm.multiplied(permutation.least_for_queries(@query_count), pairs.size) > @settings.alpha
-    and pairs.all(((a, b)) => @grid[a][b].verdict is :not_shown_to_differ)
+  least = permutation.least_for_queries(@query_count)
+  holm.multiplied(least, pair_count(@standings.size)) > @settings.alpha
+    and not @grid.any(row => row.any(cell => cell.differs()))
 }

@@ -17,7 +17,7 @@ test "the highest mean isn't crowned" {
   }
 
   expect result.grid[2][0].verdict == :worse
-  expect result.hidden_ties.is_empty() and result.reversals().is_empty()
+  expect result.hidden_ties.is_empty() and result.reversals.is_empty()
 }
 
 test "methods with the same average rank are placed by name" {
@@ -34,7 +34,13 @@ test "a tie that no bar can show is listed" {
 test "a test may favor the method in the later place" {
   result = compared(each(samples.reversal(), samples.same_rank()))
   expect result.bars.is_empty()
-  expect result.reversals() == [(0, 1)]
+  expect result.reversals == [(1, 0)]
+}
+
+test "reversals are in order of the beaten method's place" {
+  result = compared(samples.table_text("a,b,c,d", [(40, "4,3,2,1"), (20, "100,0,200,300")]))
+  expect result.standings.map(standing => standing.name) == ["a", "b", "c", "d"]
+  expect result.reversals == [(2, 0), (3, 0), (2, 1), (3, 1), (3, 2)]
 }
 
 test "six wins in six are enough for one pair, but not once there are three pairs" {
@@ -60,7 +66,7 @@ test "the fewest shuffles that are accepted can show a difference" {
 }
 
 test "100,000 shuffles aren't refused for 100 methods" {
-  expect check_shuffles(100 * 99 / 2, Settings { ..usual, shuffles: 100_000 }) succeeds
+  expect check_shuffles(pair_count(100), Settings { ..usual, shuffles: 100_000 }) succeeds
 }
 
 // Without the correction, about 60 of these trials would find a difference.

@@ -1,7 +1,7 @@
 // Stacks the picture's parts into an SVG file.
 import markup
 import unicode/wrapping
-import ./captions { Pairs }
+import ./captions { Scope }
 import ./comparison { Comparison }
 import ./drawing { Block, ink, muted, paper }
 import ./grid
@@ -39,15 +39,15 @@ pub fn svg(comparison: Comparison, title: Str) -> Text {
   page(stack(sections, section_gap), title).xml()
 }
 
-fn listings(comparison: Comparison, pairs: Pairs, width: Int) -> List<Block> {
-  among = if pairs is :outside { ", outside the top {comparison.drawn_count}" } else { "" }
+fn listings(comparison: Comparison, scope: Scope, width: Int) -> List<Block> {
+  among = if scope is :outside { ", outside the top {comparison.drawn_count}" } else { "" }
   var found = List<Block>()
-  ties = captions.hidden_ties(comparison, pairs)
+  ties = captions.hidden_ties(comparison, scope)
   if not ties.is_empty() {
     found.push(listing("Ties that the bars can't show{among}", "hidden-tie", ties, width))
   }
 
-  reversals = captions.reversals(comparison, pairs)
+  reversals = captions.reversals(comparison, scope)
   if not reversals.is_empty() {
     title = "Tested as better on scores, though not ahead on average rank{among}"
     found.push(listing(title, "reversal", reversals, width))
