@@ -6,6 +6,7 @@ import server/scenarios {
   start_command, write_file,
 }
 import ./samples
+import ./shown
 
 const old_picture = "<svg>an earlier picture</svg>"
 
@@ -18,6 +19,9 @@ pub fn with_tool(scene: fn()) {
 pub fn refused(exit_code: Int, message: Str) -> CommandResult {
   CommandResult { exit_code, stderr: "tiebars: {message}\n" }
 }
+
+// What `--out p.svg` saved.
+pub fn saved_picture() -> Text { read_file("p.svg") else panic("no picture was saved") }
 
 test "prints or saves the same picture, from a file or standard input" with scenarios {
   with_tool(() => {
@@ -44,19 +48,16 @@ test "--alpha decides whether a pair differs" with scenarios {
 }
 
 // The captions name the settings too, so these look at the p-values that the tests gave.
-fn shown_p_values(options: Str, table: Str) -> List<Text> {
-  run_command(options, input: table).stdout
-    .split_in(ascii_set("<>"))
-    .list()
-    .filter_map(text => text.cut_text("p = ").1.map(p => "{p}"))
+fn p_values_with(options: Str, table: Str) -> List<Text> {
+  shown.p_values(run_command(options, input: table).stdout)
 }
 
 test "--seed chooses the shuffles, and is 1 if it's left out" with scenarios {
   table = samples.table_text("a,b", [(24, "1,0"), (16, "0,1")])
   with_tool(() => {
-    by_seed = [1, 2, 3].map(seed => shown_p_values("--shuffles 999 --seed {seed}", table))
+    by_seed = [1, 2, 3].map(seed => p_values_with("--shuffles 999 --seed {seed}", table))
     expect Set.of(by_seed).size == 3
-    expect shown_p_values("--shuffles 999", table) == by_seed[0]
+    expect p_values_with("--shuffles 999", table) == by_seed[0]
   })
 }
 
@@ -64,8 +65,8 @@ test "--seed chooses the shuffles, and is 1 if it's left out" with scenarios {
 test "--shuffles says how many are drawn" with scenarios {
   table = samples.table_text("a,b", [(40, "1,0")])
   with_tool(() => {
-    expect shown_p_values("--shuffles 99", table) == ["0.010", "0.010"]
-    expect shown_p_values("--shuffles 499", table) == ["0.002", "0.002"]
+    expect p_values_with("--shuffles 99", table) == ["▲ p = 0.010", "▼ p = 0.010"]
+    expect p_values_with("--shuffles 499", table) == ["▲ p = 0.002", "▼ p = 0.002"]
   })
 }
 
@@ -194,7 +195,7 @@ test "a last row of averages doesn't make a difference" with scenarios {
   with_tool(() => {
     write_file("in.csv", five_wins + "all,0.5,0.4\n")
     result = run_command("in.csv --out p.svg")
-    picture = read_file("p.svg") else panic("no picture was saved")
+    picture = saved_picture()
     expect picture.contains("the same 5 queries.") and picture.contains(">p = 0.063<")
     expect picture.count("class='bar'") == 1
     expect result == CommandResult {
@@ -257,8 +258,8 @@ test "adding rows of averages never changes the picture, and each is named" (
     line += 1 + Int(row.place) % (lines.size - line + 1)
     padded = "{row.padding.text}{row.spelled()}{row.padding.text}"
     lines.insert(line - 1, row_text(padded, row.cells, separator))
-    shown = system.unquoted_line(row.spelled())
-    notes.add("tiebars: left out line {line} (\"{shown}\"), which looks like a row of averages\n")
+    named = system.unquoted_line(row.spelled())
+    notes.add("tiebars: left out line {line} (\"{named}\"), which looks like a row of averages\n")
   }
 
   with_tool(() => {
@@ -457,12 +458,12 @@ test "--missing zero counts a query that one file doesn't list as 0" with scenar
     write_uneven_runs("bm25.eval", "dense.eval")
     expect run_command("--measure map --missing zero --out p.svg bm25.eval dense.eval")
       == CommandResult { stderr: "tiebars: counted 1 missing score of dense as 0\n" }
-    picture = read_file("p.svg") else panic("no picture was saved")
+    picture = saved_picture()
     expect picture.contains("the same 6 queries.")
     expect picture.contains(">1 missing score was counted as 0.<")
 
-    dense_row = picture.split_text("<g class='row'").get(1) else panic("the grid has no rows")
-    expect [">dense<", ">0.4167<", ">5–0–1<", ">p = 1.000<"].all(part => dense_row.contains(part))
+    expect shown.means(picture)[0] == "dense 0.4167"
+    expect shown.records(picture)[0] == "5–0–1" and shown.p_values(picture)[0] == "p = 1.000"
   })
 }
 
@@ -589,22 +590,6 @@ test "evaluation files give the picture of their table, in any order of files an
   })
 }
 
-// The text of each element that has `marker` on its line.
-fn texts_marked(picture: Str, marker: Str) -> List<Text> {
-  picture.lines().filter(line => line.contains(marker)).map(line => {
-    "{line.trim_suffix("</text>").cut_last('>').1 else panic("an element has a tag")}"
-  })
-}
-
-// Each name on the number line and then its average rank, with the best first.
-fn placed(picture: Str) -> List<Text> {
-  picture.split_text("<g class='method'>")
-    .list()[1..]
-    .map(method => texts_marked(method, "</text>")[..2].join(" "))
-}
-
-fn saved_picture() -> Text { read_file("p.svg") else panic("no picture was saved") }
-
 test "--top draws the leaders of a table, and names the rest" with scenarios {
   rows = List.filled_by(16, at => "q{at + 1},0.{10 + at},0.{30 + at},0.{50 + at}\n")
   with_tool(() => {
@@ -612,10 +597,10 @@ test "--top draws the leaders of a table, and names the rest" with scenarios {
     expect run_command("--top 2 --out p.svg in.csv")
       == CommandResult { stderr: "tiebars: tfidf is outside the top 2\n" }
     picture = saved_picture()
-    expect placed(picture) == ["dense 1.00", "bm25 2.00"]
-    expect texts_marked(picture, "class='tick'") == ["1", "1.5", "2"]
+    expect shown.placed(picture) == ["dense 1.00", "bm25 2.00"]
+    expect shown.ticks(picture) == ["1", "1.5", "2"]
     expect not picture.contains("class='bar'") and not picture.contains("tfidf")
-    expect texts_marked(picture, "y='17'>") == ["16–0–0", "0–0–16"]
+    expect shown.records(picture) == ["16–0–0", "0–0–16"]
   })
 }
 
@@ -633,8 +618,9 @@ test "--top works on evaluation files, and counts a score that's filled in for a
       }
 
     picture = saved_picture()
-    expect placed(picture) == ["bm25 1.50", "dense 1.50"] and picture.count("class='bar'") == 1
-    expect texts_marked(picture, "y='17'>") == ["8–0–8", "8–0–8"]
+    expect shown.placed(picture) == ["bm25 1.50", "dense 1.50"]
+      and picture.count("class='bar'") == 1
+    expect shown.records(picture) == ["8–0–8", "8–0–8"]
     expect picture.contains(">1 missing score was counted as 0.<")
   })
 }
@@ -649,8 +635,8 @@ test "a method outside the top still takes its ranks, and still has a query left
       }
 
     picture = saved_picture()
-    expect placed(picture) == ["dense 1.25", "bm25 2.25"]
-    expect texts_marked(picture, "class='tick'") == ["1", "1.5", "2", "2.5", "3"]
+    expect shown.placed(picture) == ["dense 1.25", "bm25 2.25"]
+    expect shown.ticks(picture) == ["1", "1.5", "2", "2.5", "3"]
     expect picture.contains("the same 20 queries.")
     expect picture.contains(">1 other query was left out")
   })
@@ -701,11 +687,11 @@ test "--top draws the first methods of the full picture, and names the others in
 
   with_tool(() => {
     full = run_command("--missing {missing.name}", input: table)
-    order = placed(full.stdout)
+    order = shown.placed(full.stdout)
     expect order.size == 5
     for top in 2..5 {
       result = run_command("--missing {missing.name} --top {top}", input: table)
-      expect result.exit_code == 0 and placed(result.stdout) == order[..top]
+      expect result.exit_code == 0 and shown.placed(result.stdout) == order[..top]
       named = order[top..].map(at => "tiebars: {at.cut_last(' ').0} is outside the top {top}\n")
       expect result.stderr == full.stderr + named.join("")
     }
@@ -885,7 +871,7 @@ test "a sweep's methods keep the settings in their files' names" with scenarios 
     write_file("runs/bm25_k1.2_rm3", "map 1 0.6\nmap 2 0.7\n")
     write_file("runs/bm25_k1.5.eval", "map 1 0.3\nmap 2 0.4\n")
     result = run_command("--measure map runs/bm25_k0.9 runs/bm25_k1.2_rm3 runs/bm25_k1.5.eval")
-    expect placed(result.stdout) == ["bm25_k1.2_rm3 1.00", "bm25_k0.9 2.25", "bm25_k1.5 2.75"]
+    expect shown.placed(result.stdout) == ["bm25_k1.2_rm3 1.00", "bm25_k0.9 2.25", "bm25_k1.5 2.75"]
     expect result == run_command("--title 'Methods by average rank on map'", input: table)
   })
 }

@@ -1,5 +1,6 @@
 import ./comparison { Settings, Top, compare }
 import ./samples
+import ./shown
 
 fn drawn(text: Str, top: Top? = none) -> Text {
   svg(
@@ -63,17 +64,12 @@ test "the better of two methods with the same average rank is listed, whatever i
   expect drawn(samples.same_rank().replace("query,a,b", "query,z,b")).contains(">b &gt; z<")
 }
 
-// In the order of the grid's rows.
-fn shown_means(text: Str) -> List<Text> {
-  drawn(text)
-    .lines()
-    .filter_map(line => line.cut_text("y='23' text-anchor='end' fill='{muted}'>").1)
-    .map(rest => "{rest.cut('<').0}")
-}
-
 test "a mean of zero isn't shown as noise, and a tiny one keeps its digits" {
-  expect shown_means("query,a,b\nq1,0.1,0.4\nq2,0.2,0.4\nq3,-0.3,0.4\n") == ["0.4000", "0.0000"]
-  expect shown_means("query,a,b\nq1,1e-20,0.4\nq2,3e-20,0.4\n") == ["0.4000", "2.000e-20"]
+  cancelling = drawn("query,a,b\nq1,0.1,0.4\nq2,0.2,0.4\nq3,-0.3,0.4\n")
+  expect shown.means(cancelling) == ["b 0.4000", "a 0.0000"]
+
+  tiny = drawn("query,a,b\nq1,1e-20,0.4\nq2,3e-20,0.4\n")
+  expect shown.means(tiny) == ["b 0.4000", "a 2.000e-20"]
 }
 
 test "the top methods are drawn alone, with the p-values that they have among all" {
