@@ -5,7 +5,7 @@ import server/scenarios {
   CommandResult, check_all_or_nothing, main_host, read_file, read_file_bytes, run_command,
   start_command, write_file,
 }
-import ./samples
+import ./samples { Line, five_wins, wins, written }
 import ./shown
 
 const old_picture = "<svg>an earlier picture</svg>"
@@ -113,7 +113,7 @@ test "a refused table is told what's wrong with it" with scenarios {
       "query,a,b\n Mean ,0.5,0.4\nAVG,0.5,0.4\n,0.5,0.4\namean,0.5,NA\naverage,0.5,0.4\n",
       "there are no queries",
     ),
-    (five_wins + "all,0.5,high\n", `line 7: the score of "b" isn't a finite number: "high"`),
+    (five_wins() + "all,0.5,high\n", `line 7: the score of "b" isn't a finite number: "high"`),
   )
 
   with_tool(() => { expect run_command("", input: table) == refused(1, message) })
@@ -189,11 +189,9 @@ test "the order of rows and columns doesn't change the picture" (seed: Int) with
   })
 }
 
-const five_wins = "query,a,b\nq1,0.5,0.4\nq2,0.5,0.4\nq3,0.5,0.4\nq4,0.5,0.4\nq5,0.5,0.4\n"
-
 test "a last row of averages doesn't make a difference" with scenarios {
   with_tool(() => {
-    write_file("in.csv", five_wins + "all,0.5,0.4\n")
+    write_file("in.csv", five_wins() + "all,0.5,0.4\n")
     result = run_command("in.csv --out p.svg")
     picture = saved_picture()
     expect picture.contains("the same 5 queries.") and picture.contains(">p = 0.063<")
@@ -201,6 +199,15 @@ test "a last row of averages doesn't make a difference" with scenarios {
     expect result == CommandResult {
       stderr: "tiebars: left out line 7 (\"all\"), which looks like a row of averages\n",
     }
+  })
+}
+
+test "methods named as averages are drawn, and an id that only contains such a word is a query"
+    with scenarios {
+  with_tool(() => {
+    result = run_command("", input: written("query,all,mean", wins(["all inclusive"])))
+    expect result.exit_code == 0 and result.stderr == ""
+    expect shown.placed(result.stdout) == ["all 1.00", "mean 2.00"]
   })
 }
 
@@ -235,10 +242,13 @@ fn Averages.spelled(self) -> Text {
   spelled
 }
 
-fn row_text(id: Str, cells: Cells, separator: Str) -> Text {
+fn line_of(id: Str, cells: Cells) -> Line {
   scores = cells.map(cell => if cell is some(score) { "{score}" } else { "NA" })
-  "{id}{separator}{scores.join(separator)}"
+  Line { id, scores: scores.join(",") }
 }
+
+// A row of averages often comes last, and may then have no line ending.
+fn unended(table: Str) -> Str { table.trim_suffix("\n") }
 
 test "adding rows of averages never changes the picture, and each is named" (
   queries: Queries,
@@ -247,24 +257,25 @@ test "adding rows of averages never changes the picture, and each is named" (
   missing: Missing,
 ) with scenarios {
   separator = if is_tsv { "\t" } else { "," }
-  var lines: List<Text> = ["query{separator}a{separator}b", row_text("q", [1, 2], separator)]
-  for at, cells in queries { lines.push(row_text("q{at}", cells, separator)) }
-  plain = lines.join("\n")
+  var lines: List<Line> = [line_of("q", [1, 2])]
+  for at, cells in queries { lines.push(line_of("q{at}", cells)) }
+  plain = written("query,a,b", lines, separator)
 
   // An id can't be repeated, and each row goes below the one before, whose line then stays put.
   rows = added.first_items(if added[0].spelled() == added[1].spelled() { 1 } else { 2 })
   var notes = "", line = 1
   for row in rows {
-    line += 1 + Int(row.place) % (lines.size - line + 1)
+    line += 1 + Int(row.place) % (lines.size + 2 - line)
     padded = "{row.padding.text}{row.spelled()}{row.padding.text}"
-    lines.insert(line - 1, row_text(padded, row.cells, separator))
+    lines.insert(line - 2, line_of(padded, row.cells))  // The first row is on line 2.
     named = system.unquoted_line(row.spelled())
     notes.add("tiebars: left out line {line} (\"{named}\"), which looks like a row of averages\n")
   }
 
+  table = written("query,a,b", lines, separator)
   with_tool(() => {
-    without = run_command("--missing {missing.name}", input: plain)
-    result = run_command("--missing {missing.name}", input: lines.join("\n"))
+    without = run_command("--missing {missing.name}", input: unended(plain))
+    result = run_command("--missing {missing.name}", input: unended(table))
     expect result.exit_code == 0 and result.stdout == without.stdout
     expect result.stderr == notes + without.stderr
   })
@@ -277,9 +288,9 @@ fn not_a_picture(path: Str) -> CommandResult {
 test "a slip in --out doesn't destroy scores" with scenarios {
   with_tool(() => {
     // As after `grep -v all in.csv | tiebars --out in.csv`.
-    write_file("in.csv", five_wins + "all,0.5,0.4\n")
-    expect run_command("--out in.csv", input: five_wins) == not_a_picture("in.csv")
-    expect read_file("in.csv") == five_wins + "all,0.5,0.4\n"
+    write_file("in.csv", five_wins() + "all,0.5,0.4\n")
+    expect run_command("--out in.csv", input: five_wins()) == not_a_picture("in.csv")
+    expect read_file("in.csv") == five_wins() + "all,0.5,0.4\n"
 
     write_file("old.csv", "query,a,b\nq1,0.1,0.2\n")
     expect run_command("in.csv --out old.csv") == not_a_picture("old.csv")
@@ -298,7 +309,7 @@ table Opening | text: Str                                 | is_picture: Bool {
   marked      | "\u{feff}<svg/>"                          | false
   page        | "<html><svg/>"                            | false
   zero        | "\u{0}"                                   | false
-  same_table  | "query,all,mean\nall inclusive,0.5,0.4\n" | false
+  scores      | "query,all,mean\nall inclusive,0.5,0.4\n" | false
 }
 
 test "--out replaces a file just if it's empty or begins as a picture does" (
@@ -312,14 +323,15 @@ test "--out replaces a file just if it's empty or begins as a picture does" (
     concat([opening.text, " ", rest])
   }
 
+  table = five_wins()
   with_tool(() => {
     write_file("file", contents)
     main_host().run_function(() => file_details.make_symlink("file", "link"))
     output = if is_linked { "link" } else { "file" }
-    result = run_command("--out {output}", input: Opening.same_table.text)
+    result = run_command("--out {output}", input: table)
     if opening.is_picture {
       expect result == CommandResult {}
-      expect read_file("file") == run_command("", input: Opening.same_table.text).stdout
+      expect read_file("file") == run_command("", input: table).stdout
     } else {
       expect result == not_a_picture(output)
       expect read_file_bytes("file") == contents
@@ -351,12 +363,12 @@ test "whichever look at the disk fails, scores that --out names are left as they
   output = each("old.csv", "link")
   failing_call = each(0..12)
   with_tool(() => {
-    write_file("old.csv", five_wins)
+    write_file("old.csv", five_wins())
     main_host().run_function(() => file_details.make_symlink("old.csv", "link"))
     main_host().edit_disk(disk => { disk.failing_calls = [failing_call] })
     expect run_command("--out {output}", input: samples.lucky_mean()).exit_code is 2 | 3
     main_host().edit_disk(disk => { disk.failing_calls = [] })
-    expect read_file("old.csv") == five_wins
+    expect read_file("old.csv") == five_wins()
   })
 }
 
@@ -698,21 +710,16 @@ test "--top draws the first methods of the full picture, and names the others in
   })
 }
 
-// Two methods score 0.5 and 0.4 on each of these queries.
-fn wins_on(header: Str, ids: [Str], separator: Str) -> Text {
-  "{header}\n" + ids.map(id => "{id}{separator}0.5{separator}0.4\n").join("")
-}
-
 test "a TSV's quotes are all plain text if one doesn't fit CSV, wherever that one is"
     with scenarios {
   alike: List<Str> = each([`"new york"`, "new york"], ["new york", `"new york"`])
   var ids = copy alike
   ids.insert(each(0..=2), `27" monitor`)
   with_tool(() => {
-    result = run_command("", input: wins_on("query\ta\tb", ids, "\t"))
+    result = run_command("", input: written("query,a,b", wins(ids), "\t"))
     expect result.exit_code == 0 and result.stdout.contains("the same 3 queries.")
-    expect result == run_command("", input: wins_on("query\ta\tb", ["q1", "q2", "q3"], "\t"))
-    expect run_command("", input: wins_on("query\ta\tb", alike, "\t"))
+    expect result == run_command("", input: written("query,a,b", wins(["q1", "q2", "q3"]), "\t"))
+    expect run_command("", input: written("query,a,b", wins(alike), "\t"))
       == refused(1, `line 3: query "new york" appears twice`)
   })
 }
@@ -792,15 +799,15 @@ test "byte-order marks at the start of an evaluation file's lines change no answ
 }
 
 test "a quoted row of averages is left out of a TSV whose quotes are plain text" with scenarios {
-  header = "\"query\"\t\"a\"\t\"b\""
+  header = `"query","a","b"`
   ids: List<Str> = [`"27\" monitor"`, `"q2"`, `"q3"`, `"q4"`, `"q5"`, `"mean"`]
   with_tool(() => {
-    result = run_command("", input: wins_on(header, ids, "\t"))
+    result = run_command("", input: written(header, wins(ids), "\t"))
     expect result.stderr
       == "tiebars: left out line 7 (\"mean\"), which looks like a row of averages\n"
     expect result.stdout.contains("the same 5 queries.") and result.stdout.contains(">p = 0.063<")
     expect result.stdout.count("class='bar'") == 1 and result.exit_code == 0
-    expect result.stdout == run_command("", input: wins_on(header, ids[..5], "\t")).stdout
+    expect result.stdout == run_command("", input: written(header, wins(ids[..5]), "\t")).stdout
   })
 }
 
@@ -826,13 +833,13 @@ test "a row of averages changes no picture, however it and its table are quoted"
   outer = if style.separator == "\t" { row.padding.text } else { "" }
   id = "{outer}{quote}{inner.text}{row.spelled()}{inner.text}{quote}{outer}"
 
-  var lines: List<Text> = [style.header.replace(",", style.separator)]
-  for query in [style.id, "r"] { lines.push(row_text(query, [2, 1], style.separator)) }
-  plain = lines.join("\n")
-  lines.insert(1 + Int(row.place) % 3, row_text(id, row.cells, style.separator))
+  var lines: List<Line> = [line_of(style.id, [2, 1]), line_of("r", [2, 1])]
+  plain = written(style.header, lines, style.separator)
+  lines.insert(Int(row.place) % 3, line_of(id, row.cells))
+  table = written(style.header, lines, style.separator)
   with_tool(() => {
-    result = run_command("", input: lines.join("\n"))
-    expect result.exit_code == 0 and result.stdout == run_command("", input: plain).stdout
+    result = run_command("", input: unended(table))
+    expect result.exit_code == 0 and result.stdout == run_command("", input: unended(plain)).stdout
     expect result.stderr.lines() is [note] and note.ends_with("looks like a row of averages")
   })
 }
@@ -851,12 +858,12 @@ test "a quoted line of averages in an evaluation file changes no answer" (row: A
 test "a joined table's second header is refused, even if the methods' names are numbers"
     with scenarios {
   ids = List.filled_by(12, at => "q{at + 1}")
-  parts = ids.chunks(6).map(part => wins_on("query,10,100", part.map(id => id[..]), ","))
+  parts = ids.chunks(6).map(part => written("query,10,100", wins(part.map(id => id[..]))))
   with_tool(() => {
     expect run_command("", input: parts.join("")) == refused(1, "line 8 repeats the header")
 
-    first = wins_on("\u{feff}query,0.9,1.2", ["q1", "q2", "q3"], ",")
-    write_file("folds.csv", first + wins_on("\u{feff}query,1.2,0.9", ["q4", "q5"], ","))
+    first = written("\u{feff}query,0.9,1.2", wins(["q1", "q2", "q3"]))
+    write_file("folds.csv", first + written("\u{feff}query,1.2,0.9", wins(["q4", "q5"])))
     expect run_command("folds.csv") == refused(1, "line 5 repeats the header")
 
     lookalikes = run_command("", input: "query,0,1\nquery,1,1\nq2,0,1\nq3,1,0\nq4,0,1\n")
