@@ -1,4 +1,4 @@
-import ./samples { read_table }
+import ./samples { Line, read_table, written }
 import ./scores { AveragesRow, Query }
 import ./table_reader { Problem }
 
@@ -69,31 +69,31 @@ test "a TSV may have a phrase query" {
   expect table.queries == [Query { id: "\"new york\" hotels", scores: [1.0, 2.0] }]
 }
 
-// What a query has on one side of its number.
-table Affix | text: Str {
-  nothing   | ""
-  quote     | "\""
-  quotes    | "\"\""
-  phrase    | "\"a b\" c"
+// The ways that a script may print a cell, and whether they fit CSV.
+table CellStyle | before: Str | after: Str   | fits: Bool {
+  bare          | ""          | ""           | true
+  quoted        | `"`         | `"`          | true
+  opening       | `"`         | ""           | false
+  closing       | ""          | `"`          | false
+  doubled       | `""`        | `""`         | false
+  phrase        | `"`         | `" hotels`   | false
+  amid_phrases  | `"a b" c`   | `"a b" c`    | false
+  backslash     | `"`         | `\" screen"` | false
 }
 
-// Writes one query on each line, with no care for quotes, as a script's print does.
-fn printed(ids: [(Affix, Affix)], separator: Str) -> Text {
-  var text = ["query", "a", "b"].join(separator) + "\n"
-  for at, (before, after) in ids {
-    text.add("{before.text}q{at}{after.text}{separator}{at}{separator}0\n")
-  }
-
-  text
-}
-
-type Ids = List<(Affix, Affix)> where 1 <= it.size <= 6
+// Each id begins in one style and ends in another.
+type Ids = List<(CellStyle, CellStyle)> where 1 <= it.size <= 6
 
 test "whatever quotes the queries have, no line's scores are lost" (ids: Ids) {
   separator = each("\t", ",", ";", "|")
-  table = read_table(printed(ids, separator)) catch _ {
+  rows = List.filled_by(ids.size, at => {
+    Line { id: "{ids[at].0.before}q{at}{ids[at].1.after}", scores: "{at},0" }
+  })
+
+  text = written("query,a,b", rows, separator)
+  table = read_table(text) catch _ {
     // Only a TSV may leave its quotes as they are.
-    expect separator != "\t" and ids.any(id => id != (:nothing, :nothing))
+    expect separator != "\t" and text.contains("\"")
     return
   }
 
@@ -101,19 +101,9 @@ test "whatever quotes the queries have, no line's scores are lost" (ids: Ids) {
     == List.filled_by(ids.size, at => F64(at))
 }
 
-// The ways that a script may print a cell, and whether they fit CSV.
-table CellStyle | before: Str | after: Str   | fits: Bool {
-  bare          | ""          | ""           | true
-  quoted        | `"`         | `"`          | true
-  opening       | `"`         | ""           | false
-  closing       | ""          | `"`          | false
-  phrase        | `"`         | `" hotels`   | false
-  backslash     | `"`         | `\" screen"` | false
-}
+data Cell { word: Str, style: CellStyle }
 
-data Cell { word: Str, quoting: CellStyle }
-
-fn Cell.typed(self) -> Text { "{@quoting.before}{@word}{@quoting.after}" }
+fn Cell.typed(self) -> Text { "{@style.before}{@word}{@style.after}" }
 
 // With so few words, two ids often differ only in their quotes.
 type Word = paris | rome
@@ -123,11 +113,11 @@ test "the quotes of the whole table decide how it's read, in any order of its ro
   drawn: QuotedIds,
 ) {
   separator = each("\t", ",")
-  var header: List<Cell> = ["query", "a", "b"].map(word => Cell { word, quoting: :bare })
-  header[each(0..3)].quoting = each(CellStyle.all)
-  ids = drawn.map(((word, quoting)) => Cell { word: word.name, quoting })
+  var header: List<Cell> = ["query", "a", "b"].map(word => Cell { word, style: :bare })
+  header[each(0..3)].style = each(CellStyle.all)
+  ids = drawn.map(((word, style)) => Cell { word: word.name, style })
 
-  all_fit = (header + ids).all(cell => cell.quoting.fits)
+  all_fit = (header + ids).all(cell => cell.style.fits)
   meant = (header + ids).map(cell => if all_fit { "{cell.word}" } else { cell.typed() })
   is_readable = (all_fit or separator == "\t") and Set.of(meant[3..]).size == ids.size
 
