@@ -1,23 +1,32 @@
 # tiebars
 
-Draws competing search methods on a number line by average rank, and joins with bars those that the
-test queries can't tell apart. Below that, the SVG lists any ties that the bars can't show, and has
-a grid of wins, ties and losses for every pair.
+tiebars shows which of several search methods really differ. You give it each method's score on each
+test query, and it draws an SVG picture that places the methods on a number line by average rank. A
+bar joins those that the queries can't tell apart, so that you don't crown a method that only had
+the highest mean by luck. Below the line, the picture lists any ties that the bars can't show, and
+has a grid of wins, ties and losses for every pair.
+
+## Running it
+From the top of this project, build the program and draw the example table:
 
     stet build
     tmp/main examples/ndcg.csv --out /tmp/ndcg.svg
+
+Then open /tmp/ndcg.svg in a browser. The table has made-up scores for 12 methods on 200 queries. Its
+"LLM reranker" has the highest mean, but comes fourth by rank.
+
+With no file, the program reads standard input, and with no `--out`, it prints the picture:
+
     tmp/main --alpha 0.01 --seed 7 --title "nDCG@10" < examples/ndcg.csv > /tmp/strict.svg
 
-The example's scores are made up. Its "LLM reranker" has the highest mean, but comes fourth by rank.
-
-To draw only the leaders:
+You can also draw only the leaders:
 
     tmp/main --top 5 examples/ndcg.csv > /tmp/top5.svg
 
 That has the top 5 of the 12 methods. Standard error names the other seven, best first, beginning
 with `tiebars: docT5query is outside the top 5`.
 
-It also reads each method's own evaluation file, as `trec_eval -q` writes it:
+In place of a table, it can read each method's own evaluation file, as `trec_eval -q` writes it:
 
     tmp/main --measure map examples/runs/bm25.eval examples/runs/dense.eval > /tmp/dropped.svg
     tmp/main --measure map --missing zero examples/runs/bm25.eval examples/runs/dense.eval > /tmp/map.svg
@@ -27,7 +36,7 @@ are left out, and isn't shown to differ once they count as 0.
 
 ## The input
 ### A table
-A CSV or TSV file, with a header, a row for each query and a column for each method. Higher scores
+A table is a CSV or TSV file, with a row for each query and a column for each method. Higher scores
 are better. The first row is always the header, and the first column always holds the queries' ids.
 **A table with no header loses a query, and one with no ids loses a method,** without any warning.
 
@@ -119,88 +128,64 @@ add about 6 seconds for each gigabyte.
 
 ## How it decides
 - Within each query, the highest score has rank 1, and equal scores share the average of their ranks.
+  Methods are placed by their average rank, and then by name.
 - Each pair gets a two-sided paired permutation test on its differences in score. If there are no
   more ways to flip their signs than `--shuffles`, each is tried once and the test is exact.
 - Holm's method corrects the p-values, and a pair differs if its corrected one is at most `--alpha`.
 - A bar covers each longest run of neighbors in which no two differ. Where methods are close, their
   stems fan out, so a bar joins just the stems that it crosses.
-- `--top N` puts the first N methods on the line and in the grid, by average rank and then by name.
-  Every method is still ranked and tested, so it takes as long, and the leaders keep their average
-  ranks, means, records and corrected p-values.
+- The picture lists each tie that no bar shows. It also lists each pair in which one method tested as
+  better but isn't ahead on average rank, which can happen since the tests are on scores.
+- `--top N` puts the first N methods on the line and in the grid. Every method is still ranked and
+  tested, so it takes as long, and the leaders keep their average ranks, means, records and corrected
+  p-values.
 - With `--top`, the lists still cover every pair, so a leader's tie with a method that isn't drawn
   is listed. Pairs with neither method drawn go at the foot of the picture, where they can be cropped.
 
 ## What's proved, and what's only tested
 The proofs cover the steps from the scores to the results. **Reading the input, the permutation test
-itself, and showing the results in the SVG and on standard error are only tested.** So a rule below
-about bars or lists is proved of what's worked out, and tests check that the picture shows it.
+itself, and showing the results in the SVG and on standard error are only tested.** So a rule about
+bars or lists is proved of what's worked out, and tests check that the picture shows it.
 
-Proved, for every table or set of evaluation files, and every setting:
-- **Queries.** Each query that's kept has a score for every method. No query's id or method's name
-  appears twice. A row of averages never counts as a query, not even as one that lacks a score.
-  Recognizing such a row by its id is only tested.
-- **Joining files.** The queries are exactly those that any file lists, apart from averages. Each
-  score stays with its own query and file. That each file gets the right name is only tested.
-- **Missing scores.** `--missing drop` keeps exactly the queries that have every score, and
-  `--missing zero` those that have at least one. Real scores are unchanged. A score that's filled in
-  is 0, and never beats another on its query. The counts of those are exact, by method and in total.
-- **Refusing missing scores.** The input is refused for its missing scores in exactly two cases: a
-  method has no score on any query that's kept, or one score needs filling in and another is negative.
-- **Ranks.** Each method is placed once, under its own name, by the total of its ranks on all the
-  queries that are kept. That's the order of average rank. Equal totals go in order of name.
-- **Leaders.** `--top N` picks the first N in that order, or all if there are fewer. It changes no
-  method's place, total of ranks or mean. The records, p-values, verdicts and lists still cover every
-  method, drawn or not.
-- **Records.** Each cell counts the queries that its row's method won, tied and lost against its
-  column's, and those add up to the number of queries.
-- **P-values.** Each pair is tested on its own two methods' scores. Its p-value then gets exactly
-  Holm's correction for all the pairs, which never lowers it.
-- **Luck.** If n pairs are truly alike, none of them is called different unless one has an
-  uncorrected p-value of at most alpha / n. If the test is right, the chance of that is at most alpha.
-- **Verdicts.** A pair differs exactly when its corrected p-value is at most alpha, and the better
-  method is the one that the test favors. The grid's lower half mirrors its upper half.
-- **Bars.** A bar never joins two methods that tested as different, or one that isn't drawn. Any two
-  methods that are drawn share a bar, unless that bar would also join two that differ. A bar crosses
-  its own methods' stems, and stays at least 10 pixels from all the others.
-- **Lists.** A pair is listed as a tie exactly when it didn't test as different and shares no bar.
-  It's in the other list exactly when one method tested as better, but isn't ahead on average rank.
-- **Settings.** `--missing`, `--top`, `--alpha`, `--shuffles` and `--seed` are passed on as they were
-  read. Once the queries are chosen, the comparison only refuses to run if there are too few shuffles
-  for a p-value as small as alpha divided by the number of pairs.
-- **Files.** No file is written but the one that `--out` names. An ordinary file is only replaced if
-  it's empty or begins with `<svg` or `<?xml`, so long as no other program changes it meanwhile.
-  **Any XML file that begins with `<?xml` can be replaced,** even if it isn't a picture. Telling an
-  ordinary file from a new name, a stream or a device is only tested.
+`stet prove` proves these things, for every input and every setting:
+- **All methods are compared on the same queries.** No query or method counts twice, a row that's
+  recognized as averages never counts, and joining evaluation files loses or misplaces no score.
+- **Missing scores follow the rules above.** Just the right queries are kept, real scores are
+  unchanged, and the zeros that are filled in are counted exactly and never beat another score. Gaps
+  have the input refused only if a method is left with no score, or a 0 would be filled in while some
+  score is negative.
+- **The places and records are right.** The methods are in order of average rank and then name, and
+  `--top` takes the first of them. Each pair's wins, ties and losses are counted exactly, and add up
+  to the number of queries.
+- **Each verdict follows from that pair's test,** with exactly Holm's correction for all the pairs,
+  drawn or not. So if n pairs are truly alike, none is called different unless one has an uncorrected
+  p-value of at most alpha / n. If the test is right, the chance of that is at most alpha.
+- **A bar never joins two methods that tested as different,** and crosses only its own methods'
+  stems. Any other two that are drawn share a bar, unless it would also join two that differ. The
+  lists have exactly the pairs that are described above.
+- **The comparison uses the settings as they were read,** and only refuses to run if there are too
+  few shuffles for any pair to differ.
+- **No file is written but the one that `--out` names.** An ordinary file is only replaced if it's
+  empty or begins with `<svg` or `<?xml`, so long as no other program changes it meanwhile.
+  **Any XML file that begins with `<?xml` can be replaced,** even if it isn't a picture.
 
-Only tested:
-- That the SVG shows those results. test/read_picture.py reads pictures back by where things are on
-  the page, and compares them with a model that shares no code with the program. It follows each
-  lead to its name, finds each cell by its headings, and reads colors by the picture's own key. It
-  also checks the captions' numbers, that no two bars touch, and that no text is covered or off the
-  page. It estimates the size of text, and doesn't render it.
-- That real text fits the page, and that a listed pair's names stay on their own sides of the sign.
-  test/render.py lays pictures out in Chromium, and is skipped if that's missing.
-- The permutation test: its p-value, and which method it favors. Exact tests have to match the
-  model, and sampled ones have to come within five standard errors. The model's p-values are only
-  worked out for up to 7 methods and 70 queries in a picture, and for 500 queries in a single test.
-- That methods which are alike seldom test as different, over 200 random tables.
-- Reading the command, the table and the evaluation files, including which scores are missing and
-  which rows repeat the header.
-- That the picture with `--top` has just the leaders on its line and in its grid, and each listed pair
-  in the right list. That standard error names the other methods, and that an N which leaves none out
-  changes no byte.
-- That evaluation files give their table's picture byte for byte, in any order of files and lines.
-- The mean scores and when one is shown as zero, dividing a total of ranks into an average, and the
-  warning about too few queries.
-- That neither the order of the rows and columns nor a row of averages, quoted or not, changes the
-  picture. That the order of the rows doesn't decide whether a table is refused, and that a
-  byte-order mark at the start of a row or line changes no answer.
-- That a failed save leaves the old picture whole, and that `--out` refuses an input file and does
-  replace a picture.
-- That scores which are saved there during a run are safe. A file that another program writes in the
-  instant between the last look and the save isn't.
+`stet test --scripts` tests the rest:
+- **Reading is only tested.** That covers the command line, quotes, byte-order marks, the methods'
+  names, and recognizing averages, repeated headers and missing scores. Tests also check that the
+  order of rows, columns, files and lines doesn't change the picture.
+- **The permutation test is compared with a model.** Exact tests have to match it, and sampled ones
+  have to come within five standard errors. The model only goes up to 7 methods and 70 queries in a
+  picture, and 500 queries in a single test. Over 200 random tables, methods that are alike seldom
+  test as different.
+- **The picture is read back.** test/read_picture.py goes by where things are on the page, and
+  compares them with a model that shares no code with the program. It only estimates the size of
+  text, so test/render.py lays pictures out in Chromium, but is skipped if that's missing. The means,
+  the division that gives an average rank, and the warnings are only tested too.
+- **The other safeguards on `--out` are only tested.** It refuses an input file, tells an ordinary file
+  from a new name, a stream or a device, and leaves the old picture whole if a save fails. Scores that
+  are saved there during a run are safe, except in the instant between the last look and the save.
 
-Checked at run time, where the compiler doesn't rule them out: indexes, overflow, and what each
-function requires of its arguments. So it isn't proved that the command never panics. Text widths
-are estimated for Helvetica or Arial, and checked for Latin, Greek and Cyrillic, so a much wider
-font or script may crowd long names.
+It isn't proved that the command never panics. Indexes, overflow and what each function requires of
+its arguments are checked at run time, where the compiler doesn't rule them out. Text widths are
+estimated for Helvetica or Arial, and checked for Latin, Greek and Cyrillic, so a much wider font or
+script may crowd long names.

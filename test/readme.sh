@@ -4,6 +4,18 @@
 
 examples=$(dirname "$0")/../examples
 
+highest_mean_comes_fourth() {
+  expect_exit 0 "$PROGRAM" "$examples/ndcg.csv" --out ndcg.svg
+  expect_text ndcg.svg '>12 methods, ranked on the same 200 queries.'
+
+  # Each of the grid's rows begins with its method's name and mean, and they're in order of rank.
+  grep -A 2 "class='row'" ndcg.svg | sed -n 's/.*>\(.*\)<\/text>/\1/p' | paste - - > means
+  sed -n 4p means > fourth
+  expect_text fourth 'LLM reranker'
+  sort -t "$(printf '\t')" -k 2 means | tail -n 1 | diff fourth -
+}
+check highest_mean_comes_fourth
+
 top_five() {
   expect_exit 0 "$PROGRAM" --top 5 "$examples/ndcg.csv"
   expect_text out '>The top 5 of 12 methods, ranked on the same 200 queries.'
